@@ -1,0 +1,40 @@
+// These tests run the real main on a simulated network and clock.
+import tasks
+import server/scenarios { checkpoint, send_sigterm, write_bytes }
+
+fn with_server(flags: Str, scenario: fn()) {
+  scenarios.run(main, settings: "--listen 127.0.0.1:8090 {flags}".words().list(), scenario)
+}
+
+// Sends text on the named connection, which stays open, and returns what arrives within a second.
+fn send(connection: Str, text: Str) -> Text {
+  write_bytes(connection, text, 1s).bytes().utf8_lossy()
+}
+
+test "messages are numbered, and a bad line closes the connection" with scenarios {
+  with_server("", () => {
+    expect send("shop", "publish shop orders k a\npublish shop orders k b\n") == "ok 1\nok 2\n"
+
+    reply = write_bytes("shop", "eat pears\npublish shop orders k c\n", 1s)
+    expect reply.bytes() == "error unknown command\n"
+    expect reply.is_closed()
+  })
+}
+
+test "clients that publish at once each get a different id" with scenarios {
+  with_server("", () => {
+    replies = simulate(only: [], () => tasks.map_index(3, i => send("p{i}", "publish p{i} t k\n")))
+    expect replies.sorted() == ["ok 1\n", "ok 2\n", "ok 3\n"]
+  })
+}
+
+test "a shutdown doesn't wait for an idle client" with scenarios {
+  with_server("", () => {
+    expect send("shop", "publish shop orders k\n") == "ok 1\n"
+    since = checkpoint()
+    send_sigterm()
+    expect since.exit_codes() == [0]
+    elapsed_ms = checkpoint().at - since.at
+    expect elapsed_ms < 1000
+  })
+}

@@ -1,0 +1,20 @@
+test "a payload keeps its spaces, and may be left out" {
+  expect parse_command("publish shop orders k1  two  words ")
+    == :publish(Post { publisher: "shop", topic: "orders", key: "k1", payload: " two  words " })
+  expect parse_command("publish shop orders -")
+    == :publish(Post { publisher: "shop", topic: "orders", key: none, payload: "" })
+}
+
+test "a malformed post is refused" {
+  expect parse_command("publish shop orders") fails :usage(_)
+  expect parse_command("publish shop  orders k1") fails :bad_name
+  expect parse_command("publish shop or\tders k1") fails :bad_name
+  expect parse_command("publish shop orders {"k".repeat(256)}") fails :bad_name
+  expect parse_command("publish shop orders k1 a\rflushed") fails :not_text
+  expect parse_command([0xff]) fails :not_text
+}
+
+test "no line makes the parser panic" (rest: List<u8>) {
+  verb = each("", "publish ")
+  _ = parse_command(concat([verb, rest])) catch _ { return }
+}
