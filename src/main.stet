@@ -4,6 +4,7 @@ import net
 import shared_state
 import tasks
 import server/listener
+import ./contract { Contract }
 import ./run { Run }
 import ./talk { Broker }
 
@@ -15,7 +16,7 @@ data Options is cli.Cli {
 fn main() {
   options = cli.read<Options>("broker")
   address = options.listen
-  with Broker = shared_state.new(Run(), Run.visit_tables) {
+  with Broker = shared_state.new(Run(Contract {}), Run.visit_tables) {
     has_listened = listener.serve(
       address.host,
       address.port,

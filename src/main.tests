@@ -1,6 +1,6 @@
 // These tests run the real main on a simulated network and clock.
 import tasks
-import server/scenarios { checkpoint, send_sigterm, write_bytes }
+import server/scenarios { checkpoint, send_sigterm, wait, write_bytes }
 
 fn with_server(flags: Str, scenario: fn()) {
   scenarios.run(main, settings: "--listen 127.0.0.1:8090 {flags}".words().list(), scenario)
@@ -10,6 +10,8 @@ fn with_server(flags: Str, scenario: fn()) {
 fn send(connection: Str, text: Str) -> Text {
   write_bytes(connection, text, 1s).bytes().utf8_lossy()
 }
+
+fn receive(connection: Str) -> Text { send(connection, "") }
 
 test "messages are numbered, and a bad line closes the connection" with scenarios {
   with_server("", () => {
@@ -28,9 +30,41 @@ test "clients that publish at once each get a different id" with scenarios {
   })
 }
 
+test "a subscriber gets its topics' messages from then on, however long it waits" with scenarios {
+  with_server("", () => {
+    expect send("shop", "publish shop orders k early\n") == "ok 1\n"
+    expect send("ann", "subscribe ann orders refunds orders\n") == "ok\n"
+    expect send("bob", "subscribe bob mail\n") == "ok\n"
+    wait(10m)
+    _ = send(
+      "shop",
+      "publish shop orders k a b\npublish shop ads k\npublish till refunds -\nflush\n",
+    )
+    expect receive("ann") == "message 2 shop orders k a b\nmessage 4 till refunds -\nflushed\n"
+    expect receive("bob") == "flushed\n"
+  })
+}
+
+test "a connection has one subscriber" with scenarios {
+  with_server("", () => {
+    expect send("ann", "subscribe ann t\nsubscribe bob t\n")
+      == "ok\nerror this connection already has a subscriber\n"
+    expect send("bob", "subscribe bob t\n") == "ok\n"
+  })
+}
+
+test "of clients that ask for a name at once, one gets it" with scenarios {
+  with_server("", () => {
+    replies = simulate(only: [], () => tasks.map_index(3, i => send("s{i}", "subscribe ann t\n")))
+    expect replies.count(reply => reply == "ok\n") == 1
+    expect replies.count(reply => reply == "error that name has already subscribed\n") == 2
+  })
+}
+
 test "a shutdown doesn't wait for an idle client" with scenarios {
   with_server("", () => {
     expect send("shop", "publish shop orders k\n") == "ok 1\n"
+    expect send("ann", "subscribe ann orders\n") == "ok\n"
     since = checkpoint()
     send_sigterm()
     expect since.exit_codes() == [0]

@@ -1,9 +1,10 @@
 // The lines that clients send and receive. README.md describes them.
 import ./message { Name, Post, max_name_size }
+import ./run { Event, Refusal }
 
 const no_key = "-"
 
-pub type Command = publish(Post)
+pub type Command = publish(Post) | subscribe(name: Name, topics: Set<Text>) | flush
 pub type BadLine = not_text | unknown_command | bad_name | usage(Text)
 
 pub fn BadLine.reason(self) -> Text {
@@ -21,14 +22,25 @@ pub fn parse_command(line: [u8]) -> Command fails BadLine {
   // Many clients end a line at a carriage return, so a payload with one could forge a delivery.
   if text.has('\r') { fail BadLine.not_text }
   (verb, rest) = text.cut(' ')
-  arguments = rest else ""
-  match verb {
-    "publish" => :publish(parse_post(arguments))
+  if verb == "publish" { return :publish(parse_post(rest else "")) }
+
+  words = text.words().list()
+  match words {
+    ["subscribe", name, _, ..] => :subscribe(parse_name(name), parse_topics(words[2..]))
+    ["subscribe", ..] => fail BadLine.usage("subscribe NAME TOPIC...")
+    ["flush"] => :flush
+    ["flush", ..] => fail BadLine.usage("flush")
     else => fail BadLine.unknown_command
   }
 }
 
 fn parse_name(word: Str) -> Name { Name.of(word) else fail BadLine.bad_name }
+
+fn parse_topics(words: [Str]) -> Set<Text> {
+  var topics = Set<Text>()
+  for word in words { topics.add(parse_name(word)) }
+  topics
+}
 
 // The payload is the rest of the line, with its spaces as they are.
 fn parse_post(arguments: Str) -> Post {
@@ -42,4 +54,16 @@ fn parse_post(arguments: Str) -> Post {
     key: if key == no_key { none } else { parse_name(key) },
     payload: payload else "",
   }
+}
+
+pub fn event_line(event: Event) -> Text {
+  :message(message) = event else return "flushed\n"
+  post = message.post
+  gap = if post.payload.is_empty() { "" } else { " " }
+  key = post.key else no_key
+  "message {message.id} {post.publisher} {post.topic} {key}{gap}{post.payload}\n"
+}
+
+pub table refusal_reason(refusal: Refusal) -> Str {
+  :name_taken => "that name has already subscribed"
 }

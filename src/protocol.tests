@@ -14,7 +14,12 @@ test "a malformed post is refused" {
   expect parse_command([0xff]) fails :not_text
 }
 
+test "a subscription needs a topic, and counts each once" {
+  expect parse_command("subscribe ann") fails :usage(_)
+  expect parse_command("subscribe ann a b a") == parse_command("subscribe ann b a")
+}
+
 test "no line makes the parser panic" (rest: List<u8>) {
-  verb = each("", "publish ")
+  verb = each("", "publish ", "subscribe ")
   _ = parse_command(concat([verb, rest])) catch _ { return }
 }

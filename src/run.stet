@@ -1,16 +1,87 @@
 // One run of the broker: all that it has been told, and all that it has done about it.
-import shared_state { Queue, Visitor }
-import ./message { Message, Post }
+import shared_state { Queue, Table, Visitor }
+import ./contract { Contract }
+import ./message { Message, Name, Post }
+import ./stream { Plan, Stream }
 
-pub type Run { messages: Queue<Message> = Queue() }
+// What a subscriber is sent.
+pub type Event = message(Message) | flushed
 
-pub fn Run.new() -> Run { Run {} }
+pub type Refusal = name_taken
 
-pub fn Run.visit_tables(edit self, edit visitor: Visitor) { @messages.visit(edit visitor) }
+// A subscriber outlives its connection, which only reads `events`. So a slow or absent client
+// changes nobody's deliveries.
+type Subscriber { stream: Stream, events: Queue<Event> = Queue() }
+
+fn Subscriber.visit_tables(edit self, edit visitor: Visitor) { @events.visit(edit visitor) }
+
+fn Subscriber.deliver(edit self, messages: [Message]) {
+  for message in messages { @events.push_back(:message(message)) }
+}
+
+pub type Run {
+  contract: Frozen<Contract>,
+  message_count: Int = 0,
+  subscribers: Table<Text, Subscriber> = Table(),
+  audiences: Table<Text, List<Name>> = Table(),  // each topic's subscribers, sorted
+}
+
+pub fn Run.new(contract: Contract) -> Run { Run { contract: Frozen.of(contract) } }
+
+pub fn Run.visit_tables(edit self, edit visitor: Visitor) {
+  @subscribers.visit_with_rows(edit visitor, Subscriber.visit_tables)
+  @audiences.visit(edit visitor)
+}
+
+pub fn Run.subscribe(edit self, name: Name, topics: Set<Text>) fails Refusal {
+  if @subscribers.has(name) { fail Refusal.name_taken }
+  @subscribers.put(name, Subscriber { stream: Stream(@contract) })
+  for topic in topics {
+    edit audience = @audiences.get_or_insert(topic, [])
+    audience.insert(audience.partition_point(other => other < name), name)
+  }
+}
 
 // Returns the new message's id.
 pub fn Run.publish(edit self, post: Frozen<Post>) -> Int {
-  id = @messages.size() + 1
-  @messages.push_back(Message { id, post })
-  id
+  @message_count += 1
+  message = Message { id: @message_count, post }
+  if @audiences.get(post.topic) is some(audience) {
+    for name in copy audience { @offer(name, message) }
+  }
+
+  message.id
+}
+
+fn Run.offer(edit self, name: Name, message: Message) {
+  edit subscriber = @subscribers.at_to_edit(name)
+  released = subscriber.stream.offer(message, Plan {})
+  subscriber.deliver(released)
+}
+
+// Releases everything that's held, and returns how many deliveries that was.
+pub fn Run.flush(edit self) -> Int {
+  var count = 0
+  for name in @subscribers.keys() {
+    edit subscriber = @subscribers.at_to_edit(name)
+    released = subscriber.stream.flush()
+    count += released.size
+    subscriber.deliver(released)
+    subscriber.events.push_back(:flushed)
+  }
+
+  count
+}
+
+pub fn Run.event_count(self, name: Name) -> Int { @subscribers.at(name).events.size() }
+
+// Returns at most `count` of a subscriber's events, leaving out the first `from`.
+pub fn Run.events(self, name: Name, from: Int, count: Int) -> List<Event> {
+  page(@subscribers.at(name).events, from, count)
+}
+
+fn page<T: Copy + Owned>(queue: Queue<T>, from: Int, count: Int) -> List<T> {
+  var items = List<T>()
+  for at in from..from + count { items.push(queue.get(at) else break) }
+  items
 }

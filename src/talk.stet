@@ -1,42 +1,97 @@
-// Handles one connection: it reads each command, and sends the reply.
+// Handles one connection: it answers each command, and sends a subscriber its stream.
 import net
 import shared_state { SharedState }
 import tasks
 import server/listener
+import ./message { Name }
 import ./protocol { Command }
-import ./run { Run }
+import ./run { Refusal, Run }
 
 const max_line_size = 1 << 20
+const page_size = 256       // how many lines are read from the run at a time
+const send_size = 64 << 10  // how many bytes are gathered for one write
+const run_changed = tasks.Notify.new()
 
 pub shared port Broker = SharedState<Run>
 
 pub const options: listener.Options = listener.Options {
   shutdown_timeout: 4s,
+  read_timeout: 60s,
   files_per_connection: 0,
   memory_per_connection: 2 * max_line_size,
 }
 
+// How far a connection has got in a subscriber's stream.
+data Cursor { name: Name, position: Int }
+
 pub fn handle_connection(edit connection: listener.Connection) {
+  var cursor: Cursor? = none
   loop {
-    connection.mark_idle()
-    line = connection.read_line(max_line_size)
+    line = next_line(edit connection, edit cursor) else continue
 
     // A bad line closes the connection, since the client may be speaking some other protocol.
     command = protocol.parse_command(line) catch bad_line {
       return connection.send("error {bad_line.reason()}\n")
     }
 
-    connection.send(run_command(command))
+    // A client may only listen, or sit in a debugger. TCP keepalive drops a dead one.
+    connection.idle_timeout = forever
+    reply = run_command(command, edit cursor) catch Refusal(refusal) {
+      "error {protocol.refusal_reason(refusal)}"
+    }
+
+    connection.send("{reply}\n")
   }
 }
 
-fn run_command(command: Command) -> Text {
-  match command {
-    :publish(post) => {
-      id = shared_state.change(Broker, (run, _) => run.publish(Frozen.of(post)))
-      "ok {id}\n"
+// Sends a subscriber its new events, and waits for a command. Returns none if more come first.
+fn next_line(edit connection: listener.Connection, edit cursor: Cursor?) -> List<u8>? {
+  edit reader = cursor else {
+    connection.mark_idle()
+    return connection.read_line(max_line_size)
+  }
+
+  send_events(edit connection, edit reader)
+  connection.mark_idle()
+  connection.read_line_or(
+    max_line_size,
+    run_changed,
+    () => shared_state.read(Broker, run => run.event_count(reader.name) > reader.position),
+  )
+}
+
+fn send_events(edit connection: listener.Connection, edit cursor: Cursor) {
+  var output = ""
+  loop {
+    events = shared_state.read(Broker, run => run.events(cursor.name, cursor.position, page_size))
+    if events.is_empty() { return connection.send(output) }
+    cursor.position += events.size
+    for event in events {
+      output.add(protocol.event_line(event))
+      if output.size >= send_size { connection.send(replace(edit output, "")) }
     }
   }
+}
+
+// Returns the reply.
+fn run_command(command: Command, edit cursor: Cursor?) -> Text {
+  match command {
+    :publish(post) => "ok {change_run(run => run.publish(Frozen.of(post)))}"
+    :flush => "ok {change_run(run => run.flush())}"
+    :subscribe(_, _) if cursor is not none => "error this connection already has a subscriber"
+    :subscribe(name, topics) => {
+      change_run(run => run.subscribe(name, topics))
+      cursor = Cursor { name, position: 0 }
+      "ok"
+    }
+  }
+}
+
+fn change_run<R: Owned, E>(change: pure fn(edit Run) -> R fails E) -> R {
+  shared_state.change(Broker, (run, tx) => {
+    tx.wake_all(run_changed)
+    change(edit run)
+  })
 }
 
 pub fn send_goodbye(socket: net.Conn, reason: listener.EndReason) {
