@@ -33,9 +33,16 @@ pub fn Contract.orders(self, a: Post, b: Post) -> Bool {
   @order.any(scope => scope.fields.all(field => field.is_shared(a, b)))
 }
 
-// Reads a scope such as "key" or "topic+key".
-pub fn parse_scope(text: Str) -> Scope? {
-  var fields = List<Field>()
-  for name in text.split('+') { fields.push_unique(try Field.from_name(name)) }
-  Scope { fields }
+pub Scope is Shown {
+  fn text(self) -> Text { @fields.map(field => field.name).join("+") }
+}
+
+pub Scope is FromText {
+  misfit = "must be topic, publisher or key, or several joined by +"
+
+  fn read(text: Str) -> Scope? {
+    var fields = List<Field>()
+    for name in text.split('+') { fields.push_unique(try Field.from_name(name)) }
+    Scope { fields }
+  }
 }

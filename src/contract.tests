@@ -9,7 +9,7 @@ fn post(letters: Str) -> Post {
 }
 
 fn orders(scopes: Str, a: Str, b: Str) -> Bool {
-  order = scopes.words().map(word => parse_scope(word) else panic("not a scope"))
+  order = scopes.words().map(word => Scope.read(word) else panic("not a scope"))
   Contract { order }.orders(post(a), post(b))
 }
 
@@ -33,5 +33,5 @@ test "messages without a key don't share one" {
 }
 
 test "a misspelled scope is refused" {
-  expect parse_scope(each("", "keys", "topic+", "+", "topic,key")) is none
+  expect Scope.read(each("", "keys", "topic+", "+", "topic,key")) is none
 }

@@ -1,22 +1,31 @@
-// A message broker for tests, which is as awkward as its delivery contract allows.
+// Reads the contract from the command line, and starts the server.
 import cli
 import net
 import shared_state
 import tasks
 import server/listener
-import ./contract { Contract }
+import ./contract { Contract, Duplicates, Losses, Scope }
 import ./run { Run }
 import ./talk { Broker }
 
-data Options is cli.Cli {
+// A message broker for tests, which is as awkward as its delivery contract allows.
+data Options {
   listen: net.Address,  // where clients connect
+  order: List<Scope>,  // promises order per topic, publisher, key, or several, as in topic+key
+  duplicates: Duplicates = :forbidden,  // whether a message may come again, and out of order
+  losses: Losses = :forbidden,  // whether a message may never come
+  seed: u64 = 1,  // decides which liberties are taken
+}
+
+Options is cli.Cli {
+  order as "--order SCOPE", duplicates as "--duplicates", losses as "--losses"
 }
 
 // The exit code is 2 for a bad option, and 1 for any other failure.
 fn main() {
-  options = cli.read<Options>("broker")
-  address = options.listen
-  with Broker = shared_state.new(Run(Contract {}), Run.visit_tables) {
+  Options { listen: address, order, duplicates, losses, seed } = cli.read<Options>("broker")
+  contract = Contract { order, duplicates, losses }
+  with Broker = shared_state.new(Run(contract, seed), Run.visit_tables) {
     has_listened = listener.serve(
       address.host,
       address.port,

@@ -31,16 +31,16 @@ test "clients that publish at once each get a different id" with scenarios {
 }
 
 test "a subscriber gets its topics' messages from then on, however long it waits" with scenarios {
-  with_server("", () => {
+  with_server("--order publisher", () => {
     expect send("shop", "publish shop orders k early\n") == "ok 1\n"
     expect send("ann", "subscribe ann orders refunds orders\n") == "ok\n"
     expect send("bob", "subscribe bob mail\n") == "ok\n"
     wait(10m)
     _ = send(
       "shop",
-      "publish shop orders k a b\npublish shop ads k\npublish till refunds -\nflush\n",
+      "publish shop orders k a b\npublish shop ads k\npublish shop refunds -\nflush\n",
     )
-    expect receive("ann") == "message 2 shop orders k a b\nmessage 4 till refunds -\nflushed\n"
+    expect receive("ann") == "message 2 shop orders k a b\nmessage 4 shop refunds -\nflushed\n"
     expect receive("bob") == "flushed\n"
   })
 }
@@ -58,6 +58,21 @@ test "of clients that ask for a name at once, one gets it" with scenarios {
     replies = simulate(only: [], () => tasks.map_index(3, i => send("s{i}", "subscribe ann t\n")))
     expect replies.count(reply => reply == "ok\n") == 1
     expect replies.count(reply => reply == "error that name has already subscribed\n") == 2
+  })
+}
+
+test "publishers that race each keep their order, and a flush leaves nothing out" with scenarios {
+  with_server("--order publisher", () => {
+    expect send("ann", "subscribe ann t\n") == "ok\n"
+    _ = simulate(only: [], () => tasks.map_index(3, i => {
+      send("p{i}", "publish p{i} t - a\npublish p{i} t - b\npublish p{i} t - c\nflush\n")
+    }))
+
+    lines = receive("ann").lines()
+    expect lines.size == 12 and lines.last() == "flushed"
+    for i in 0..3 {
+      expect lines.filter_map(line => line.cut_text(" p{i} t - ").1) == ["a", "b", "c"]
+    }
   })
 }
 

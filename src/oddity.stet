@@ -16,16 +16,16 @@ const untried_weight = 2000
 
 type Length = zero | short | long
 
-pub table Kind | length: Length {
-  delay        | :short
-  stall        | :long
-  repeat       | :zero
-  echo         | :short
-  ghost        | :long
-  drop         | :zero
+pub table Kind | length: Length | is_duplicate: Bool {
+  delay        | :short         | false
+  stall        | :long          | false
+  repeat       | :zero          | true
+  echo         | :short         | true
+  ghost        | :long          | true
+  drop         | :zero          | false
 }
 
-pub data Oddity { kind: Kind, wait: Wait }
+pub data Oddity { kind: Kind, wait: Wait, copies: Size }
 
 // Long waits are rare, since all that queues behind one loses its own timing.
 table Treatment  | weight: Int | kinds: [Kind] {
@@ -37,7 +37,7 @@ table Treatment  | weight: Int | kinds: [Kind] {
   haunted        | 3           | [:ghost]
   delayed_repeat | 30          | [:delay, :repeat]
   delayed_echo   | 30          | [:delay, :echo]
-  tripled        | 15          | [:repeat, :echo]
+  repeat_echo    | 15          | [:repeat, :echo]
   dropped        | 100         | [:drop]
 }
 
@@ -46,7 +46,7 @@ pub fn to_plan(oddities: [Oddity]) -> Plan {
   for oddity in oddities {
     match oddity.kind {
       :delay | :stall => plan.wait = oddity.wait
-      :repeat | :echo | :ghost => plan.copies.push(oddity.wait)
+      :repeat | :echo | :ghost => plan.copies.grow_by(oddity.copies, oddity.wait)
       :drop => plan.is_lost = true
     }
   }
@@ -91,7 +91,11 @@ pub fn Chooser.choose(edit self, contract: Contract, edit deal: Deal) -> List<Od
   deal.given.add((@history, treatment))
   @history = @history *% 31 +% u64(Int(treatment))
   @untried.retain(each => each != treatment)
-  treatment.kinds.map(kind => Oddity { kind, wait: @draw_wait(kind.length) })
+  treatment.kinds.map(kind => Oddity {
+    kind,
+    wait: @draw_wait(kind.length),
+    copies: @draw_copies(kind),
+  })
 }
 
 fn Chooser.weight(self, treatment: Treatment) -> Int {
@@ -118,4 +122,12 @@ fn Chooser.draw_wait(edit self, length: Length) -> Wait {
       @rng.between(max_short_wait + 1, limit)
     }
   }
+}
+
+// A duplicate is usually one copy, but any number can come up.
+fn Chooser.draw_copies(edit self, kind: Kind) -> Size {
+  if not kind.is_duplicate { return 0 }
+  var copies: Size = 1
+  while @rng.below(5) == 0 { copies += 1 }
+  copies
 }

@@ -2,7 +2,8 @@
 import shared_state { Queue, Table, Visitor }
 import ./contract { Contract }
 import ./message { Message, Name, Post }
-import ./stream { Plan, Stream }
+import ./oddity { Chooser, Deal }
+import ./stream { Stream }
 
 // What a subscriber is sent.
 pub type Event = message(Message) | flushed
@@ -11,7 +12,7 @@ pub type Refusal = name_taken
 
 // A subscriber outlives its connection, which only reads `events`. So a slow or absent client
 // changes nobody's deliveries.
-type Subscriber { stream: Stream, events: Queue<Event> = Queue() }
+type Subscriber { chooser: Chooser, stream: Stream, events: Queue<Event> = Queue() }
 
 fn Subscriber.visit_tables(edit self, edit visitor: Visitor) { @events.visit(edit visitor) }
 
@@ -21,21 +22,24 @@ fn Subscriber.deliver(edit self, messages: [Message]) {
 
 pub type Run {
   contract: Frozen<Contract>,
+  seed: u64,
   message_count: Int = 0,
   subscribers: Table<Text, Subscriber> = Table(),
-  audiences: Table<Text, List<Name>> = Table(),  // each topic's subscribers, sorted
+
+  // Each topic's subscribers. They're sorted, so it doesn't matter which of them connected first.
+  audiences: Table<Text, List<Name>> = Table(),
 }
 
-pub fn Run.new(contract: Contract) -> Run { Run { contract: Frozen.of(contract) } }
+pub fn Run.new(contract: Contract, seed: u64) -> Run { Run { contract: Frozen.of(contract), seed } }
 
 pub fn Run.visit_tables(edit self, edit visitor: Visitor) {
   @subscribers.visit_with_rows(edit visitor, Subscriber.visit_tables)
   @audiences.visit(edit visitor)
 }
 
-pub fn Run.subscribe(edit self, name: Name, topics: Set<Text>) fails Refusal {
+pub fn Run.subscribe(edit self, name: Name, topics: Set<Text>) fails Refusal uses nothing {
   if @subscribers.has(name) { fail Refusal.name_taken }
-  @subscribers.put(name, Subscriber { stream: Stream(@contract) })
+  @subscribers.put(name, Subscriber { chooser: Chooser(@seed, name), stream: Stream(@contract) })
   for topic in topics {
     edit audience = @audiences.get_or_insert(topic, [])
     audience.insert(audience.partition_point(other => other < name), name)
@@ -43,24 +47,26 @@ pub fn Run.subscribe(edit self, name: Name, topics: Set<Text>) fails Refusal {
 }
 
 // Returns the new message's id.
-pub fn Run.publish(edit self, post: Frozen<Post>) -> Int {
+pub fn Run.publish(edit self, post: Frozen<Post>) -> Int uses nothing {
   @message_count += 1
   message = Message { id: @message_count, post }
   if @audiences.get(post.topic) is some(audience) {
-    for name in copy audience { @offer(name, message) }
+    var deal = Deal()
+    for name in copy audience { @offer(name, message, edit deal) }
   }
 
   message.id
 }
 
-fn Run.offer(edit self, name: Name, message: Message) {
+fn Run.offer(edit self, name: Name, message: Message, edit deal: Deal) {
   edit subscriber = @subscribers.at_to_edit(name)
-  released = subscriber.stream.offer(message, Plan {})
+  oddities = subscriber.chooser.choose(@contract.value, edit deal)
+  released = subscriber.stream.offer(message, oddity.to_plan(oddities))
   subscriber.deliver(released)
 }
 
 // Releases everything that's held, and returns how many deliveries that was.
-pub fn Run.flush(edit self) -> Int {
+pub fn Run.flush(edit self) -> Int uses nothing {
   var count = 0
   for name in @subscribers.keys() {
     edit subscriber = @subscribers.at_to_edit(name)

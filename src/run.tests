@@ -1,0 +1,130 @@
+import ./contract { Scope }
+import ./judge
+
+type Pick = a | b
+type Step = publish(publisher: Pick, topic: Pick, key: Pick?) | subscribe(Pick) | flush
+
+// A run, and what its input entitles each subscriber to.
+data Trial { run: Run, posts: List<Post> = [], owed: Map<Text, List<Int>> = Map() }
+
+// "all" subscribes to both topics first, and a step may subscribe "a" or "b" to the topic of that
+// name. It ends with a flush.
+fn play(take run: Run, steps: [Step]) -> Trial {
+  var trial = Trial { run }
+  trial.subscribe("all", ["a", "b"])
+  for step in steps {
+    match step {
+      :subscribe(pick) => trial.subscribe(pick.name, [pick.name])
+      :flush => _ = trial.run.flush()
+      :publish(publisher, topic, key) => trial.publish(Post {
+        publisher: publisher.name,
+        topic: topic.name,
+        key: key?.name,
+        payload: "",
+      })
+    }
+  }
+
+  _ = trial.run.flush()
+  trial
+}
+
+fn Trial.subscribe(edit self, name: Name, topics: [Text]) {
+  if @owed.has(name) { return }
+  @run.subscribe(name, Set.of(topics))
+  @owed[name] = []
+}
+
+fn Trial.publish(edit self, post: Post) {
+  @posts.push(post)
+  _ = @run.publish(Frozen.of(post))
+  for name in ["all", post.topic[..]] {
+    if edit @owed.get(name) is some(ids) { ids.push(@posts.size) }
+  }
+}
+
+fn Run.all_events(self, name: Name) -> List<Event> { @events(name, 0, @event_count(name)) }
+
+fn Run.ids(self, name: Name) -> List<Int> {
+  @all_events(name).filter_map(event => if event is :message(message) { message.id } else { none })
+}
+
+// Messages that go through every mix of publisher, topic and key.
+fn mixed_posts(count: Size) -> List<Step> {
+  List.filled_by(count, i => :publish(Pick.all[i % 2], Pick.all[i / 2 % 2], Pick.all.get(i % 3)))
+}
+
+fn Trial.expect_legal(self, contract: Contract) {
+  for name, owed in @owed {
+    expect judge.breach(contract, @posts, owed, @run.ids(name)) == none
+  }
+}
+
+const loosest: Contract = Contract { duplicates: :unordered, losses: :allowed }
+
+test "every stream obeys the contract" (contract: Contract, seed: u64, steps: List<Step>) {
+  play(Run(contract, seed), steps).expect_legal(contract)
+}
+
+test "so does one that's long enough for long waits to run out" {
+  contract = Contract {
+    order: [Scope { fields: [:topic, :key] }, Scope { fields: [:publisher, :key] }],
+    duplicates: each(:forbidden, :ordered, :unordered),
+  }
+
+  play(Run(contract, 1), mixed_posts(1500)).expect_legal(contract)
+}
+
+test "the same seed and input give the same deliveries" (
+  contract: Contract,
+  seed: u64,
+  steps: List<Step>,
+) {
+  first = play(Run(contract, seed), steps)
+  second = play(Run(contract, seed), steps)
+  for name, _ in first.owed {
+    expect first.run.all_events(name) == second.run.all_events(name)
+  }
+}
+
+test "subscribers get different streams, whichever of them came first" (seed: u64) {
+  posts = List.filled(30, Step.publish(:a, :a, none))
+  first = play(Run(loosest, seed), [Step.subscribe(:a)] + posts).run
+  expect first.ids("all") != first.ids("a")
+
+  var other_way = Run(loosest, seed)
+  other_way.subscribe("a", Set.of(["a"]))
+  second = play(other_way, posts).run
+  expect first.ids("all") == second.ids("all") and first.ids("a") == second.ids("a")
+}
+
+// Every list of at most `size` ids from 1 to `count`.
+fn all_streams(count: Int, size: Int) -> List<List<Int>> {
+  var streams: List<List<Int>> = [[]]
+  if size == 0 { return streams }
+  for rest in all_streams(count, size - 1) {
+    for id in 1..=count { streams.push([id] + rest) }
+  }
+
+  streams
+}
+
+test "each legal stream of three messages in up to four deliveries comes from some seed" {
+  contract = Contract {
+    order: each([], [Scope { fields: [:publisher] }]),
+    duplicates: each(:forbidden, :ordered, :unordered),
+    losses: each(:forbidden, :allowed),
+  }
+
+  steps = mixed_posts(3)
+  posts = play(Run(contract, 0), steps).posts
+  var unseen =
+    all_streams(3, 4).filter(ids => judge.breach(contract, posts, [1, 2, 3], ids) is none)
+  for seed in 0..200_000 {
+    if unseen.is_empty() { break }
+    seen = play(Run(contract, u64(seed)), steps).run.ids("all")
+    unseen.retain(ids => ids != seen)
+  }
+
+  expect unseen == []
+}
