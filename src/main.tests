@@ -76,6 +76,46 @@ test "publishers that race each keep their order, and a flush leaves nothing out
   })
 }
 
+const example_flags = "--order key --duplicates unordered --losses allowed --seed 9"
+
+// Publishes the messages of README.md's example, and flushes.
+fn publish_example() {
+  for post in ["a placed", "b placed", "a paid", "b paid"] {
+    _ = send("shop", "publish shop orders {post}\n")
+  }
+
+  _ = send("shop", "flush\n")
+}
+
+const example_stream = """
+  message 2 shop orders b placed
+  message 4 shop orders b paid
+  message 4 shop orders b paid
+  message 4 shop orders b paid
+  message 3 shop orders a paid
+  flushed
+
+  """
+
+// A seed in a bug report has to go on giving the same stream, so this pins one.
+test "README.md's example gives its stream and its report" with scenarios {
+  with_server(example_flags, () => {
+    expect send("ann", "subscribe ann orders\n") == "ok\n"
+    publish_example()
+    expect receive("ann") == example_stream
+    expect send("shop", "report\n") == """
+      report --seed 9 --order key --duplicates unordered --losses allowed
+      taken ann:1:drop
+      taken ann:2:delay wait=2
+      taken ann:3:stall wait=1014
+      taken ann:4:repeat copies=1
+      taken ann:4:echo wait=1 copies=1
+      ok 5
+
+      """
+  })
+}
+
 test "a shutdown doesn't wait for an idle client" with scenarios {
   with_server("", () => {
     expect send("shop", "publish shop orders k\n") == "ok 1\n"

@@ -1,10 +1,12 @@
 // The lines that clients send and receive. README.md describes them.
+import ./contract { Contract }
+import ./liberty { Liberty }
 import ./message { Name, Post, max_name_size }
 import ./run { Event, Refusal }
 
 const no_key = "-"
 
-pub type Command = publish(Post) | subscribe(name: Name, topics: Set<Text>) | flush
+pub type Command = publish(Post) | subscribe(name: Name, topics: Set<Text>) | flush | report
 pub type BadLine = not_text | unknown_command | bad_name | usage(Text)
 
 pub fn BadLine.reason(self) -> Text {
@@ -29,7 +31,8 @@ pub fn parse_command(line: [u8]) -> Command fails BadLine {
     ["subscribe", name, _, ..] => :subscribe(parse_name(name), parse_topics(words[2..]))
     ["subscribe", ..] => fail BadLine.usage("subscribe NAME TOPIC...")
     ["flush"] => :flush
-    ["flush", ..] => fail BadLine.usage("flush")
+    ["report"] => :report
+    ["flush", ..] | ["report", ..] => fail BadLine.usage(verb)
     else => fail BadLine.unknown_command
   }
 }
@@ -62,6 +65,19 @@ pub fn event_line(event: Event) -> Text {
   gap = if post.payload.is_empty() { "" } else { " " }
   key = post.key else no_key
   "message {message.id} {post.publisher} {post.topic} {key}{gap}{post.payload}\n"
+}
+
+// The first line of a report, which has the options that repeat its run.
+pub fn report_heading(contract: Contract, seed: u64) -> Text {
+  order = contract.order.map(scope => " --order {scope}").join("")
+  freedoms = "--duplicates {contract.duplicates.name} --losses {contract.losses.name}"
+  "report --seed {seed}{order} {freedoms}\n"
+}
+
+pub fn report_line(entry: Liberty) -> Text {
+  wait = if entry.oddity.wait > 0 { " wait={entry.oddity.wait}" } else { "" }
+  copies = if entry.oddity.copies > 0 { " copies={entry.oddity.copies}" } else { "" }
+  "taken {entry.id()}{wait}{copies}\n"
 }
 
 pub table refusal_reason(refusal: Refusal) -> Str {

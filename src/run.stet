@@ -1,6 +1,7 @@
 // One run of the broker: all that it has been told, and all that it has done about it.
 import shared_state { Queue, Table, Visitor }
 import ./contract { Contract }
+import ./liberty { Liberty }
 import ./message { Message, Name, Post }
 import ./oddity { Chooser, Deal }
 import ./stream { Stream }
@@ -21,10 +22,11 @@ fn Subscriber.deliver(edit self, messages: [Message]) {
 }
 
 pub type Run {
-  contract: Frozen<Contract>,
-  seed: u64,
+  pub readonly contract: Frozen<Contract>,
+  pub readonly seed: u64,
   message_count: Int = 0,
   subscribers: Table<Text, Subscriber> = Table(),
+  liberties: Queue<Liberty> = Queue(),
 
   // Each topic's subscribers. They're sorted, so it doesn't matter which of them connected first.
   audiences: Table<Text, List<Name>> = Table(),
@@ -34,6 +36,7 @@ pub fn Run.new(contract: Contract, seed: u64) -> Run { Run { contract: Frozen.of
 
 pub fn Run.visit_tables(edit self, edit visitor: Visitor) {
   @subscribers.visit_with_rows(edit visitor, Subscriber.visit_tables)
+  @liberties.visit(edit visitor)
   @audiences.visit(edit visitor)
 }
 
@@ -61,6 +64,10 @@ pub fn Run.publish(edit self, post: Frozen<Post>) -> Int uses nothing {
 fn Run.offer(edit self, name: Name, message: Message, edit deal: Deal) {
   edit subscriber = @subscribers.at_to_edit(name)
   oddities = subscriber.chooser.choose(@contract.value, edit deal)
+  for each in oddities {
+    @liberties.push_back(Liberty { subscriber: name, message_id: message.id, oddity: each })
+  }
+
   released = subscriber.stream.offer(message, oddity.to_plan(oddities))
   subscriber.deliver(released)
 }
@@ -85,6 +92,11 @@ pub fn Run.event_count(self, name: Name) -> Int { @subscribers.at(name).events.s
 pub fn Run.events(self, name: Name, from: Int, count: Int) -> List<Event> {
   page(@subscribers.at(name).events, from, count)
 }
+
+pub fn Run.liberty_count(self) -> Int { @liberties.size() }
+
+// Returns at most `count` of the report's entries, leaving out the first `from`.
+pub fn Run.report(self, from: Int, count: Int) -> List<Liberty> { page(@liberties, from, count) }
 
 fn page<T: Copy + Owned>(queue: Queue<T>, from: Int, count: Int) -> List<T> {
   var items = List<T>()

@@ -128,3 +128,28 @@ test "each legal stream of three messages in up to four deliveries comes from so
 
   expect unseen == []
 }
+
+fn Run.whole_report(self) -> List<Liberty> { @report(0, @liberty_count()) }
+
+// Works out from the report alone how often each message comes, and which may be overtaken.
+fn Trial.expect_true_report(self) {
+  for name, owed in @owed {
+    taken = @run.whole_report().filter(entry => entry.subscriber == name)
+    ids = @run.ids(name)
+    for id in owed {
+      oddities = taken.filter(entry => entry.message_id == id).map(entry => entry.oddity)
+      is_dropped = oddities.any(each => each.kind is :drop)
+      deliveries = if is_dropped { 0 } else { 1 + oddities.sum(each => each.copies) }
+      expect ids.count(each => each == id) == deliveries
+      if ids.find(id) is some(at) and ids[..at].any(ahead => ahead > id) {
+        expect taken.any(entry => entry.message_id <= id and entry.oddity.wait > 0)
+      }
+    }
+  }
+}
+
+test "the report explains each stream" (contract: Contract, seed: u64, steps: List<Step>) {
+  trial = play(Run(contract, seed), steps)
+  trial.expect_true_report()
+  expect Set.of(trial.run.whole_report().map(entry => entry.id())).size == trial.run.liberty_count()
+}

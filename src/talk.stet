@@ -36,7 +36,7 @@ pub fn handle_connection(edit connection: listener.Connection) {
 
     // A client may only listen, or sit in a debugger. TCP keepalive drops a dead one.
     connection.idle_timeout = forever
-    reply = run_command(command, edit cursor) catch Refusal(refusal) {
+    reply = run_command(edit connection, edit cursor, command) catch Refusal(refusal) {
       "error {protocol.refusal_reason(refusal)}"
     }
 
@@ -73,11 +73,31 @@ fn send_events(edit connection: listener.Connection, edit cursor: Cursor) {
   }
 }
 
-// Returns the reply.
-fn run_command(command: Command, edit cursor: Cursor?) -> Text {
+// Sends the report as it is now, whatever is published meanwhile. Returns how many entries it has.
+fn send_report(edit connection: listener.Connection) -> Int {
+  (heading, count) = shared_state.read(
+    Broker,
+    run => (protocol.report_heading(run.contract.value, run.seed), run.liberty_count()),
+  )
+  connection.send(heading)
+  for from in 0..count by page_size {
+    entries = shared_state.read(Broker, run => run.report(from, min(page_size, count - from)))
+    connection.send(entries.map(entry => protocol.report_line(entry)).join(""))
+  }
+
+  count
+}
+
+// Returns the last line of the reply.
+fn run_command(
+  edit connection: listener.Connection,
+  edit cursor: Cursor?,
+  command: Command,
+) -> Text {
   match command {
     :publish(post) => "ok {change_run(run => run.publish(Frozen.of(post)))}"
     :flush => "ok {change_run(run => run.flush())}"
+    :report => "ok {send_report(edit connection)}"
     :subscribe(_, _) if cursor is not none => "error this connection already has a subscriber"
     :subscribe(name, topics) => {
       change_run(run => run.subscribe(name, topics))
