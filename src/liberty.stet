@@ -1,9 +1,51 @@
-// The entries of the report.
+// The entries of the report, and the patterns that switch them off.
 import ./message { Name }
-import ./oddity { Oddity }
+import ./oddity { Kind, Oddity }
 
-// An oddity that was chosen for one message to one subscriber.
-pub data Liberty { subscriber: Name, message_id: Int, oddity: Oddity }
+pub const wildcard = "*"
+
+// An oddity that was chosen for one message to one subscriber. It was taken unless it's off.
+pub data Liberty { subscriber: Name, message_id: Int, oddity: Oddity, is_off: Bool }
 
 // No treatment has a kind twice, so this is unique in a run.
 pub fn Liberty.id(self) -> Text { "{@subscriber}:{@message_id}:{@oddity.kind.name}" }
+
+// A liberty's id, with none for each part that's a wildcard.
+pub data Pattern { subscriber: Text?, message_id: Int?, kind: Kind? }
+
+pub Pattern is Shown {
+  fn text(self) -> Text {
+    message_id = @message_id.map(id => "{id}") else wildcard
+    "{@subscriber else wildcard}:{message_id}:{@kind?.name else wildcard}"
+  }
+}
+
+pub Pattern is FromText {
+  misfit = "must be SUBSCRIBER:MESSAGE:KIND, where any part may be *"
+
+  // It's read from the right, since a name may have a colon.
+  fn read(text: Str) -> Pattern? {
+    (rest, last) = text.cut_last(':')
+    (name, middle) = rest.cut_last(':')
+    (id, kind) = (try middle, try last)
+    if not message.is_name(name) { return none }
+    Pattern {
+      subscriber: if name == wildcard { none } else { name },
+      message_id: if id == wildcard { none } else { try parse_message_id(id) },
+      kind: if kind == wildcard { none } else { try Kind.from_name(kind) },
+    }
+  }
+}
+
+fn parse_message_id(text: Str) -> Int? {
+  if text.to_int() is some(id) and id >= 1 { id } else { none }
+}
+
+// The eight patterns that match a liberty. Looking these up is quick however many are off.
+pub fn matching_patterns(name: Str, id: Int, kind: Kind) -> List<Pattern> {
+  List.filled_by(8, parts => Pattern {
+    subscriber: if (parts & 1) == 0 { none } else { name },
+    message_id: if (parts & 2) == 0 { none } else { id },
+    kind: if (parts & 4) == 0 { none } else { kind },
+  })
+}

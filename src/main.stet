@@ -5,6 +5,7 @@ import shared_state
 import tasks
 import server/listener
 import ./contract { Contract, Duplicates, Losses, Scope }
+import ./liberty { Pattern }
 import ./run { Run }
 import ./talk { Broker }
 
@@ -15,17 +16,21 @@ data Options {
   duplicates: Duplicates = :forbidden,  // whether a message may come again, and out of order
   losses: Losses = :forbidden,  // whether a message may never come
   seed: u64 = 1,  // decides which liberties are taken
+  off: List<Pattern>,  // switches off a liberty, such as ann:3:delay or *:*:drop
 }
 
 Options is cli.Cli {
-  order as "--order SCOPE", duplicates as "--duplicates", losses as "--losses"
+  order as "--order SCOPE"
+  duplicates as "--duplicates"
+  losses as "--losses"
+  off as "--off LIBERTY"
 }
 
 // The exit code is 2 for a bad option, and 1 for any other failure.
 fn main() {
-  Options { listen: address, order, duplicates, losses, seed } = cli.read<Options>("broker")
+  Options { listen: address, order, duplicates, losses, seed, off } = cli.read<Options>("broker")
   contract = Contract { order, duplicates, losses }
-  with Broker = shared_state.new(Run(contract, seed), Run.visit_tables) {
+  with Broker = shared_state.new(Run(contract, seed, off), Run.visit_tables) {
     has_listened = listener.serve(
       address.host,
       address.port,

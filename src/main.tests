@@ -116,6 +116,15 @@ test "README.md's example gives its stream and its report" with scenarios {
   })
 }
 
+test "a liberty can be switched off from the command line" with scenarios {
+  with_server("{example_flags} --off ann:1:drop", () => {
+    expect send("ann", "subscribe ann orders\n") == "ok\n"
+    publish_example()
+    expect receive("ann") == "message 1 shop orders a placed\n{example_stream}"
+    expect send("shop", "report\n").lines()[1..3] == ["off ann:1:drop", "taken ann:2:delay wait=2"]
+  })
+}
+
 test "a shutdown doesn't wait for an idle client" with scenarios {
   with_server("", () => {
     expect send("shop", "publish shop orders k\n") == "ok 1\n"

@@ -7,13 +7,14 @@ import ./run { Event, Refusal }
 const no_key = "-"
 
 pub type Command = publish(Post) | subscribe(name: Name, topics: Set<Text>) | flush | report
-pub type BadLine = not_text | unknown_command | bad_name | usage(Text)
+pub type BadLine = not_text | unknown_command | bad_name | wildcard_name | usage(Text)
 
 pub fn BadLine.reason(self) -> Text {
   match self {
     :not_text => "a line must be UTF-8, with no carriage return inside it"
     :unknown_command => "unknown command"
     :bad_name => "a name must be 1 to {max_name_size} bytes, with no control characters"
+    :wildcard_name => "a subscriber can't be named {liberty.wildcard}"
     :usage(form) => "usage: {form}"
   }
 }
@@ -28,6 +29,7 @@ pub fn parse_command(line: [u8]) -> Command fails BadLine {
 
   words = text.words().list()
   match words {
+    ["subscribe", name, ..] if name == liberty.wildcard => fail BadLine.wildcard_name
     ["subscribe", name, _, ..] => :subscribe(parse_name(name), parse_topics(words[2..]))
     ["subscribe", ..] => fail BadLine.usage("subscribe NAME TOPIC...")
     ["flush"] => :flush
@@ -77,7 +79,7 @@ pub fn report_heading(contract: Contract, seed: u64) -> Text {
 pub fn report_line(entry: Liberty) -> Text {
   wait = if entry.oddity.wait > 0 { " wait={entry.oddity.wait}" } else { "" }
   copies = if entry.oddity.copies > 0 { " copies={entry.oddity.copies}" } else { "" }
-  "taken {entry.id()}{wait}{copies}\n"
+  "{if entry.is_off { "off" } else { "taken" }} {entry.id()}{wait}{copies}\n"
 }
 
 pub table refusal_reason(refusal: Refusal) -> Str {

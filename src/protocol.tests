@@ -19,6 +19,10 @@ test "a subscription needs a topic, and counts each once" {
   expect parse_command("subscribe ann a b a") == parse_command("subscribe ann b a")
 }
 
+test "a subscriber can't have a name that would match everyone's liberties" {
+  expect parse_command("subscribe * orders") fails :wildcard_name
+}
+
 test "no line makes the parser panic" (rest: List<u8>) {
   verb = each("", "publish ", "subscribe ")
   _ = parse_command(concat([verb, rest])) catch _ { return }

@@ -1,9 +1,9 @@
 // One run of the broker: all that it has been told, and all that it has done about it.
 import shared_state { Queue, Table, Visitor }
 import ./contract { Contract }
-import ./liberty { Liberty }
+import ./liberty { Liberty, Pattern }
 import ./message { Message, Name, Post }
-import ./oddity { Chooser, Deal }
+import ./oddity { Chooser, Deal, Oddity }
 import ./stream { Stream }
 
 // What a subscriber is sent.
@@ -24,6 +24,7 @@ fn Subscriber.deliver(edit self, messages: [Message]) {
 pub type Run {
   pub readonly contract: Frozen<Contract>,
   pub readonly seed: u64,
+  off: Frozen<Set<Pattern>>,
   message_count: Int = 0,
   subscribers: Table<Text, Subscriber> = Table(),
   liberties: Queue<Liberty> = Queue(),
@@ -32,7 +33,9 @@ pub type Run {
   audiences: Table<Text, List<Name>> = Table(),
 }
 
-pub fn Run.new(contract: Contract, seed: u64) -> Run { Run { contract: Frozen.of(contract), seed } }
+pub fn Run.new(contract: Contract, seed: u64, off: [Pattern] = []) -> Run {
+  Run { contract: Frozen.of(contract), seed, off: Frozen.of(Set.of(off)) }
+}
 
 pub fn Run.visit_tables(edit self, edit visitor: Visitor) {
   @subscribers.visit_with_rows(edit visitor, Subscriber.visit_tables)
@@ -63,12 +66,21 @@ pub fn Run.publish(edit self, post: Frozen<Post>) -> Int uses nothing {
 
 fn Run.offer(edit self, name: Name, message: Message, edit deal: Deal) {
   edit subscriber = @subscribers.at_to_edit(name)
-  oddities = subscriber.chooser.choose(@contract.value, edit deal)
-  for each in oddities {
-    @liberties.push_back(Liberty { subscriber: name, message_id: message.id, oddity: each })
+  var taken = List<Oddity>()
+  for chosen in subscriber.chooser.choose(@contract.value, edit deal) {
+    patterns = liberty.matching_patterns(name, message.id, chosen.kind)
+    is_off = patterns.any(pattern => @off.value.has(pattern))
+    @liberties.push_back(Liberty {
+      subscriber: name,
+      message_id: message.id,
+      oddity: chosen,
+      is_off,
+    })
+
+    if not is_off { taken.push(chosen) }
   }
 
-  released = subscriber.stream.offer(message, oddity.to_plan(oddities))
+  released = subscriber.stream.offer(message, oddity.to_plan(taken))
   subscriber.deliver(released)
 }
 

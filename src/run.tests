@@ -134,7 +134,7 @@ fn Run.whole_report(self) -> List<Liberty> { @report(0, @liberty_count()) }
 // Works out from the report alone how often each message comes, and which may be overtaken.
 fn Trial.expect_true_report(self) {
   for name, owed in @owed {
-    taken = @run.whole_report().filter(entry => entry.subscriber == name)
+    taken = @run.whole_report().filter(entry => entry.subscriber == name and not entry.is_off)
     ids = @run.ids(name)
     for id in owed {
       oddities = taken.filter(entry => entry.message_id == id).map(entry => entry.oddity)
@@ -152,4 +152,43 @@ test "the report explains each stream" (contract: Contract, seed: u64, steps: Li
   trial = play(Run(contract, seed), steps)
   trial.expect_true_report()
   expect Set.of(trial.run.whole_report().map(entry => entry.id())).size == trial.run.liberty_count()
+}
+
+fn pattern(text: Str) -> Pattern { Pattern.read(text) else panic("not a pattern") }
+
+test "with every liberty off, each message comes once and in order" (
+  contract: Contract,
+  seed: u64,
+  steps: List<Step>,
+) {
+  var trial = play(Run(contract, seed, [pattern("*:*:*")]), steps)
+
+  // No flush follows this one, so it has to come at once.
+  trial.publish(Post { publisher: "a", topic: "a", key: none, payload: "" })
+  for name, owed in trial.owed { expect trial.run.ids(name) == owed }
+}
+
+// The ids of the liberties whose positions are set in `bits`, which repeats.
+fn Run.some_liberty_ids(self, bits: u8) -> List<Text> {
+  var ids = List<Text>()
+  for at, entry in @whole_report() {
+    if ((bits >> (at % 8)) & 1) == 1 { ids.push(entry.id()) }
+  }
+
+  ids
+}
+
+test "switching liberties off keeps the others and the contract" (
+  contract: Contract,
+  seed: u64,
+  steps: List<Step>,
+  bits: u8,
+) {
+  first = play(Run(contract, seed), steps).run
+  off = first.some_liberty_ids(bits)
+  second = play(Run(contract, seed, off.map(id => pattern(id))), steps)
+  expect second.run.whole_report()
+    == first.whole_report().map(entry => Liberty { ..entry, is_off: off.has(entry.id()) })
+  second.expect_legal(contract)
+  second.expect_true_report()
 }
