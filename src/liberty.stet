@@ -5,7 +5,7 @@ import ./oddity { Kind, Oddity }
 pub const wildcard = "*"
 
 // An oddity that was chosen for one message to one subscriber. It was taken unless it's off.
-pub data Liberty { subscriber: Name, message_id: Int, oddity: Oddity, is_off: Bool }
+pub data Liberty { subscriber: Name, message_id: Int, oddity: Oddity, is_off: Bool = false }
 
 // No treatment has a kind twice, so this is unique in a run.
 pub fn Liberty.id(self) -> Text { "{@subscriber}:{@message_id}:{@oddity.kind.name}" }
@@ -42,10 +42,10 @@ fn parse_message_id(text: Str) -> Int? {
 }
 
 // The eight patterns that match a liberty. Looking these up is quick however many are off.
-pub fn matching_patterns(name: Str, id: Int, kind: Kind) -> List<Pattern> {
+pub fn Liberty.matching_patterns(self) -> List<Pattern> {
   List.filled_by(8, parts => Pattern {
-    subscriber: if (parts & 1) == 0 { none } else { name },
-    message_id: if (parts & 2) == 0 { none } else { id },
-    kind: if (parts & 4) == 0 { none } else { kind },
+    subscriber: if (parts & 1) == 0 { none } else { @subscriber },
+    message_id: if (parts & 2) == 0 { none } else { @message_id },
+    kind: if (parts & 4) == 0 { none } else { @oddity.kind },
   })
 }

@@ -1,5 +1,7 @@
 fn matches(text: Str) -> Bool {
-  matching_patterns("host:80", 7, :echo).has(Pattern.read(text) else panic("not a pattern"))
+  echo = Oddity { kind: :echo, wait: 1, copies: 1 }
+  entry = Liberty { subscriber: "host:80", message_id: 7, oddity: echo }
+  entry.matching_patterns().has(Pattern.read(text) else panic("not a pattern"))
 }
 
 test "each part of a pattern matches itself, or anything if it's a wildcard" {

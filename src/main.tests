@@ -1,6 +1,6 @@
 // These tests run the real main on a simulated network and clock.
 import tasks
-import server/scenarios { checkpoint, send_sigterm, wait, write_bytes }
+import server/scenarios { checkpoint, close, send_sigterm, wait, write_bytes }
 
 fn with_server(flags: Str, scenario: fn()) {
   scenarios.run(main, settings: "--listen 127.0.0.1:8090 {flags}".words().list(), scenario)
@@ -122,6 +122,45 @@ test "a liberty can be switched off from the command line" with scenarios {
     publish_example()
     expect receive("ann") == "message 1 shop orders a placed\n{example_stream}"
     expect send("shop", "report\n").lines()[1..3] == ["off ann:1:drop", "taken ann:2:delay wait=2"]
+  })
+}
+
+test "a replay ends a subscriber's connection, and a new one gets the new stream" with scenarios {
+  with_server(example_flags, () => {
+    expect send("ann", "subscribe ann orders\n") == "ok\n"
+    publish_example()
+    expect receive("ann") == example_stream
+
+    expect send("shop", "replay ann:1:drop\n") == "ok\n"
+    ending = write_bytes("ann", "", 1s)
+    expect ending.bytes() == "replayed\n" and ending.is_closed()
+
+    close("ann")
+    expect send("ann", "subscribe ann mail\n")
+      == "error that name had other topics in the replayed input\n"
+    expect send("ann", "subscribe ann orders\n")
+      == "ok\nmessage 1 shop orders a placed\n{example_stream}"
+  })
+}
+
+test "a replay that names a liberty wrongly changes nothing" with scenarios {
+  with_server(example_flags, () => {
+    expect send("ann", "subscribe ann orders\n") == "ok\n"
+    publish_example()
+    expect send("shop", "replay *:*:ghost ann:1:drop ann:2:drop\n")
+      == "error no liberty matches ann:2:drop\n"
+    expect receive("ann") == example_stream
+  })
+}
+
+test "a client that subscribes during a replay gets one stream, or is told" with scenarios {
+  with_server("", () => {
+    commands = ["subscribe ann t\n", "replay\nflush\n"]
+    replies = simulate(only: [], () => tasks.map_index(2, i => send("c{i}", commands[i])))
+    expect replies[1] == "ok\nok 0\n"
+
+    // It came before both commands, between them, or after both.
+    expect replies[0] is "ok\nreplayed\n" | "ok\nflushed\n" | "ok\n"
   })
 }
 

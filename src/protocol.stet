@@ -1,12 +1,18 @@
 // The lines that clients send and receive. README.md describes them.
 import ./contract { Contract }
-import ./liberty { Liberty }
+import ./liberty { Liberty, Pattern }
 import ./message { Name, Post, max_name_size }
 import ./run { Event, Refusal }
 
 const no_key = "-"
 
-pub type Command = publish(Post) | subscribe(name: Name, topics: Set<Text>) | flush | report
+pub type Command =
+  | publish(Post)
+  | subscribe(name: Name, topics: Set<Text>)
+  | flush
+  | report
+  | replay(off: List<Pattern>)
+
 pub type BadLine = not_text | unknown_command | bad_name | wildcard_name | usage(Text)
 
 pub fn BadLine.reason(self) -> Text {
@@ -35,11 +41,16 @@ pub fn parse_command(line: [u8]) -> Command fails BadLine {
     ["flush"] => :flush
     ["report"] => :report
     ["flush", ..] | ["report", ..] => fail BadLine.usage(verb)
+    ["replay", ..] => :replay(words[1..].map(word => parse_pattern(word)))
     else => fail BadLine.unknown_command
   }
 }
 
 fn parse_name(word: Str) -> Name { Name.of(word) else fail BadLine.bad_name }
+
+fn parse_pattern(word: Str) -> Pattern {
+  Pattern.read(word) else fail BadLine.usage("replay [SUBSCRIBER:MESSAGE:KIND...]")
+}
 
 fn parse_topics(words: [Str]) -> Set<Text> {
   var topics = Set<Text>()
@@ -82,6 +93,11 @@ pub fn report_line(entry: Liberty) -> Text {
   "{if entry.is_off { "off" } else { "taken" }} {entry.id()}{wait}{copies}\n"
 }
 
-pub table refusal_reason(refusal: Refusal) -> Str {
-  :name_taken => "that name has already subscribed"
+pub fn refusal_reason(refusal: Refusal) -> Text {
+  match refusal {
+    :name_taken => "that name has already subscribed"
+    :other_topics => "that name had other topics in the replayed input"
+    :no_such_liberty(pattern) => "no liberty matches {pattern}"
+    :replayed => "the run was replayed"
+  }
 }

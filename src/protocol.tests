@@ -24,6 +24,6 @@ test "a subscriber can't have a name that would match everyone's liberties" {
 }
 
 test "no line makes the parser panic" (rest: List<u8>) {
-  verb = each("", "publish ", "subscribe ")
+  verb = each("", "publish ", "subscribe ", "replay ")
   _ = parse_command(concat([verb, rest])) catch _ { return }
 }

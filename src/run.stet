@@ -9,11 +9,23 @@ import ./stream { Stream }
 // What a subscriber is sent.
 pub type Event = message(Message) | flushed
 
-pub type Refusal = name_taken
+pub type Refusal = name_taken | other_topics | no_such_liberty(Pattern) | replayed
+
+// A command that deliveries depend on.
+type Input = subscribe(name: Name, topics: Frozen<Set<Text>>) | publish(Frozen<Post>) | flush
+
+// How far a reader has got in a subscriber's stream. A replay makes it stale.
+pub data Cursor { name: Name, replay_count: Int, position: Int }
 
 // A subscriber outlives its connection, which only reads `events`. So a slow or absent client
 // changes nobody's deliveries.
-type Subscriber { chooser: Chooser, stream: Stream, events: Queue<Event> = Queue() }
+type Subscriber {
+  topics: Frozen<Set<Text>>,
+  chooser: Chooser,
+  stream: Stream,
+  events: Queue<Event> = Queue(),
+  is_claimed: Bool = false,  // After a replay, this is false until its client subscribes again.
+}
 
 fn Subscriber.visit_tables(edit self, edit visitor: Visitor) { @events.visit(edit visitor) }
 
@@ -24,7 +36,10 @@ fn Subscriber.deliver(edit self, messages: [Message]) {
 pub type Run {
   pub readonly contract: Frozen<Contract>,
   pub readonly seed: u64,
-  off: Frozen<Set<Pattern>>,
+  always_off: Frozen<List<Pattern>>,
+  off: Frozen<Set<Pattern>>,  // those, and the ones that the latest replay named
+  pub readonly replay_count: Int = 0,
+  inputs: Queue<Input> = Queue(),
   message_count: Int = 0,
   subscribers: Table<Text, Subscriber> = Table(),
   liberties: Queue<Liberty> = Queue(),
@@ -34,19 +49,42 @@ pub type Run {
 }
 
 pub fn Run.new(contract: Contract, seed: u64, off: [Pattern] = []) -> Run {
-  Run { contract: Frozen.of(contract), seed, off: Frozen.of(Set.of(off)) }
+  Run {
+    contract: Frozen.of(contract),
+    seed,
+    always_off: Frozen.of(copy off),
+    off: Frozen.of(Set.of(off)),
+  }
 }
 
 pub fn Run.visit_tables(edit self, edit visitor: Visitor) {
   @subscribers.visit_with_rows(edit visitor, Subscriber.visit_tables)
+  @inputs.visit(edit visitor)
   @liberties.visit(edit visitor)
   @audiences.visit(edit visitor)
 }
 
-pub fn Run.subscribe(edit self, name: Name, topics: Set<Text>) fails Refusal uses nothing {
-  if @subscribers.has(name) { fail Refusal.name_taken }
-  @subscribers.put(name, Subscriber { chooser: Chooser(@seed, name), stream: Stream(@contract) })
-  for topic in topics {
+// Adds a subscriber, or claims one that a replay has added. A stream can be claimed only once,
+// since a client that reconnected would otherwise get its messages twice.
+pub fn Run.subscribe(edit self, name: Name, topics: Set<Text>) -> Cursor fails Refusal
+    uses nothing {
+  if not @subscribers.has(name) { @add_subscriber(name, Frozen.of(topics)) }
+  edit subscriber = @subscribers.at_to_edit(name)
+  if subscriber.is_claimed { fail Refusal.name_taken }
+  if subscriber.topics.value != topics { fail Refusal.other_topics }
+  subscriber.is_claimed = true
+  Cursor { name, replay_count: @replay_count, position: 0 }
+}
+
+fn Run.add_subscriber(edit self, name: Name, topics: Frozen<Set<Text>>) {
+  @inputs.push_back(:subscribe(name, topics))
+  @subscribers.put(name, Subscriber {
+    topics,
+    chooser: Chooser(@seed, name),
+    stream: Stream(@contract),
+  })
+
+  for topic in topics.value {
     edit audience = @audiences.get_or_insert(topic, [])
     audience.insert(audience.partition_point(other => other < name), name)
   }
@@ -54,6 +92,7 @@ pub fn Run.subscribe(edit self, name: Name, topics: Set<Text>) fails Refusal use
 
 // Returns the new message's id.
 pub fn Run.publish(edit self, post: Frozen<Post>) -> Int uses nothing {
+  @inputs.push_back(:publish(post))
   @message_count += 1
   message = Message { id: @message_count, post }
   if @audiences.get(post.topic) is some(audience) {
@@ -68,16 +107,10 @@ fn Run.offer(edit self, name: Name, message: Message, edit deal: Deal) {
   edit subscriber = @subscribers.at_to_edit(name)
   var taken = List<Oddity>()
   for chosen in subscriber.chooser.choose(@contract.value, edit deal) {
-    patterns = liberty.matching_patterns(name, message.id, chosen.kind)
-    is_off = patterns.any(pattern => @off.value.has(pattern))
-    @liberties.push_back(Liberty {
-      subscriber: name,
-      message_id: message.id,
-      oddity: chosen,
-      is_off,
-    })
-
-    if not is_off { taken.push(chosen) }
+    var entry = Liberty { subscriber: name, message_id: message.id, oddity: chosen }
+    entry.is_off = entry.matching_patterns().any(pattern => @off.value.has(pattern))
+    if not entry.is_off { taken.push(chosen) }
+    @liberties.push_back(entry)
   }
 
   released = subscriber.stream.offer(message, oddity.to_plan(taken))
@@ -86,6 +119,7 @@ fn Run.offer(edit self, name: Name, message: Message, edit deal: Deal) {
 
 // Releases everything that's held, and returns how many deliveries that was.
 pub fn Run.flush(edit self) -> Int uses nothing {
+  @inputs.push_back(:flush)
   var count = 0
   for name in @subscribers.keys() {
     edit subscriber = @subscribers.at_to_edit(name)
@@ -98,11 +132,44 @@ pub fn Run.flush(edit self) -> Int uses nothing {
   count
 }
 
-pub fn Run.event_count(self, name: Name) -> Int { @subscribers.at(name).events.size() }
+// Starts over, and takes the same input again with these liberties off.
+pub fn Run.replay(edit self, off: [Pattern]) fails Refusal uses nothing {
+  if @first_unmatched(off) is some(pattern) { fail Refusal.no_such_liberty(pattern) }
 
-// Returns at most `count` of a subscriber's events, leaving out the first `from`.
-pub fn Run.events(self, name: Name, from: Int, count: Int) -> List<Event> {
-  page(@subscribers.at(name).events, from, count)
+  var next = Run(@contract.value, @seed, @always_off.value)
+  next.off = Frozen.of(Set.of(@always_off.value + off))
+  next.replay_count = @replay_count + 1
+  @inputs.each(input => match input {
+    :subscribe(name, topics) => next.add_subscriber(name, topics)
+    :publish(post) => _ = next.publish(post)
+    :flush => _ = next.flush()
+  })
+
+  self = next
+}
+
+// A typing mistake would switch nothing off, and so clear a liberty that's to blame. A pattern
+// that gives at most a kind can't be one.
+fn Run.first_unmatched(self, patterns: [Pattern]) -> Pattern? {
+  var unmatched = Set.of(patterns)
+  unmatched.retain(pattern => pattern.subscriber is not none or pattern.message_id is not none)
+  @liberties.each(entry => {
+    for pattern in entry.matching_patterns() { _ = unmatched.swap_remove(pattern) }
+  })
+
+  patterns.first_where(pattern => unmatched.has(pattern))
+}
+
+// Whether `events` would return some, or fail.
+pub fn Run.has_news(self, cursor: Cursor) -> Bool {
+  cursor.replay_count != @replay_count
+    or cursor.position < @subscribers.at(cursor.name).events.size()
+}
+
+// Returns at most `count` of the events that follow the cursor.
+pub fn Run.events(self, cursor: Cursor, count: Int) -> List<Event> fails Refusal {
+  if cursor.replay_count != @replay_count { fail Refusal.replayed }
+  page(@subscribers.at(cursor.name).events, cursor.position, count)
 }
 
 pub fn Run.liberty_count(self) -> Int { @liberties.size() }

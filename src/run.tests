@@ -31,7 +31,7 @@ fn play(take run: Run, steps: [Step]) -> Trial {
 
 fn Trial.subscribe(edit self, name: Name, topics: [Text]) {
   if @owed.has(name) { return }
-  @run.subscribe(name, Set.of(topics))
+  _ = @run.subscribe(name, Set.of(topics))
   @owed[name] = []
 }
 
@@ -43,7 +43,9 @@ fn Trial.publish(edit self, post: Post) {
   }
 }
 
-fn Run.all_events(self, name: Name) -> List<Event> { @events(name, 0, @event_count(name)) }
+fn Run.all_events(self, name: Name) -> List<Event> {
+  @events(Cursor { name, replay_count: @replay_count, position: 0 }, 1 << 30)
+}
 
 fn Run.ids(self, name: Name) -> List<Int> {
   @all_events(name).filter_map(event => if event is :message(message) { message.id } else { none })
@@ -93,7 +95,7 @@ test "subscribers get different streams, whichever of them came first" (seed: u6
   expect first.ids("all") != first.ids("a")
 
   var other_way = Run(loosest, seed)
-  other_way.subscribe("a", Set.of(["a"]))
+  _ = other_way.subscribe("a", Set.of(["a"]))
   second = play(other_way, posts).run
   expect first.ids("all") == second.ids("all") and first.ids("a") == second.ids("a")
 }
@@ -191,4 +193,26 @@ test "switching liberties off keeps the others and the contract" (
     == first.whole_report().map(entry => Liberty { ..entry, is_off: off.has(entry.id()) })
   second.expect_legal(contract)
   second.expect_true_report()
+}
+
+test "a replay, and what follows it, is like a new run with those liberties off" (
+  contract: Contract,
+  seed: u64,
+  steps: List<Step>,
+  bits: u8,
+) {
+  always_off = [pattern("*:*:ghost")]
+  var replayed = play(Run(contract, seed, always_off), steps)
+  off = replayed.run.some_liberty_ids(bits).map(id => pattern(id))
+  replayed.run.replay([pattern("*:*:*")])  // The next replay switches these on again.
+  replayed.run.replay(off)
+
+  var fresh = play(Run(contract, seed, off + always_off), steps)
+  later = Post { publisher: "a", topic: "a", key: none, payload: "" }
+  replayed.publish(later)
+  fresh.publish(later)
+  expect replayed.run.whole_report() == fresh.run.whole_report()
+  for name, _ in fresh.owed {
+    expect replayed.run.all_events(name) == fresh.run.all_events(name)
+  }
 }

@@ -3,9 +3,8 @@ import net
 import shared_state { SharedState }
 import tasks
 import server/listener
-import ./message { Name }
 import ./protocol { Command }
-import ./run { Refusal, Run }
+import ./run { Cursor, Refusal, Run }
 
 const max_line_size = 1 << 20
 const page_size = 256       // how many lines are read from the run at a time
@@ -21,13 +20,15 @@ pub const options: listener.Options = listener.Options {
   memory_per_connection: 2 * max_line_size,
 }
 
-// How far a connection has got in a subscriber's stream.
-data Cursor { name: Name, position: Int }
-
 pub fn handle_connection(edit connection: listener.Connection) {
   var cursor: Cursor? = none
   loop {
-    line = next_line(edit connection, edit cursor) else continue
+    // A replayed stream needs a new connection, since on this one it would repeat messages.
+    input = next_line(edit connection, edit cursor) catch Refusal(_) {
+      return connection.send("replayed\n")
+    }
+
+    line = input else continue
 
     // A bad line closes the connection, since the client may be speaking some other protocol.
     command = protocol.parse_command(line) catch bad_line {
@@ -56,14 +57,14 @@ fn next_line(edit connection: listener.Connection, edit cursor: Cursor?) -> List
   connection.read_line_or(
     max_line_size,
     run_changed,
-    () => shared_state.read(Broker, run => run.event_count(reader.name) > reader.position),
+    () => shared_state.read(Broker, run => run.has_news(reader)),
   )
 }
 
 fn send_events(edit connection: listener.Connection, edit cursor: Cursor) {
   var output = ""
   loop {
-    events = shared_state.read(Broker, run => run.events(cursor.name, cursor.position, page_size))
+    events = shared_state.read(Broker, run => run.events(cursor, page_size))
     if events.is_empty() { return connection.send(output) }
     cursor.position += events.size
     for event in events {
@@ -75,13 +76,21 @@ fn send_events(edit connection: listener.Connection, edit cursor: Cursor) {
 
 // Sends the report as it is now, whatever is published meanwhile. Returns how many entries it has.
 fn send_report(edit connection: listener.Connection) -> Int {
-  (heading, count) = shared_state.read(
+  (heading, count, replay_count) = shared_state.read(
     Broker,
-    run => (protocol.report_heading(run.contract.value, run.seed), run.liberty_count()),
+    run => (
+      protocol.report_heading(run.contract.value, run.seed),
+      run.liberty_count(),
+      run.replay_count,
+    ),
   )
   connection.send(heading)
   for from in 0..count by page_size {
-    entries = shared_state.read(Broker, run => run.report(from, min(page_size, count - from)))
+    entries = shared_state.read(Broker, run => {
+      if run.replay_count != replay_count { fail Refusal.replayed }
+      run.report(from, min(page_size, count - from))
+    })
+
     connection.send(entries.map(entry => protocol.report_line(entry)).join(""))
   }
 
@@ -100,8 +109,11 @@ fn run_command(
     :report => "ok {send_report(edit connection)}"
     :subscribe(_, _) if cursor is not none => "error this connection already has a subscriber"
     :subscribe(name, topics) => {
-      change_run(run => run.subscribe(name, topics))
-      cursor = Cursor { name, position: 0 }
+      cursor = change_run(run => run.subscribe(name, topics))
+      "ok"
+    }
+    :replay(off) => {
+      change_run(run => run.replay(off))
       "ok"
     }
   }
