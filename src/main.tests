@@ -164,6 +164,27 @@ test "a client that subscribes during a replay gets one stream, or is told" with
   })
 }
 
+test "a subscriber that was away can resume from any line" with scenarios {
+  with_server(example_flags, () => {
+    expect send("ann", "subscribe ann orders\n") == "ok\n"
+    close("ann")
+    publish_example()
+
+    count = each(0, 4, 6)
+    rest = example_stream.lines()[count..].map(line => "{line}\n").join("")
+    expect send("ann", "resume ann {count}\n") == "ok\n{rest}"
+  })
+}
+
+test "a resume is refused if it can't carry on the same stream" with scenarios {
+  with_server("", () => {
+    expect send("ann", "subscribe ann orders\n") == "ok\n"
+    expect send("other", "resume bob 0\n") == "error that name hasn't subscribed\n"
+    expect send("other", "resume ann 1\n") == "error that stream doesn't have so many lines\n"
+    expect send("other", "replay\nresume ann 0\n") == "ok\nerror the run was replayed\n"
+  })
+}
+
 test "a shutdown doesn't wait for an idle client" with scenarios {
   with_server("", () => {
     expect send("shop", "publish shop orders k\n") == "ok 1\n"

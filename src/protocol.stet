@@ -9,6 +9,7 @@ const no_key = "-"
 pub type Command =
   | publish(Post)
   | subscribe(name: Name, topics: Set<Text>)
+  | resume(name: Name, position: Size)
   | flush
   | report
   | replay(off: List<Pattern>)
@@ -38,6 +39,8 @@ pub fn parse_command(line: [u8]) -> Command fails BadLine {
     ["subscribe", name, ..] if name == liberty.wildcard => fail BadLine.wildcard_name
     ["subscribe", name, _, ..] => :subscribe(parse_name(name), parse_topics(words[2..]))
     ["subscribe", ..] => fail BadLine.usage("subscribe NAME TOPIC...")
+    ["resume", name, count] if parse_count(count) is some(size) => :resume(parse_name(name), size)
+    ["resume", ..] => fail BadLine.usage("resume NAME COUNT")
     ["flush"] => :flush
     ["report"] => :report
     ["flush", ..] | ["report", ..] => fail BadLine.usage(verb)
@@ -47,6 +50,8 @@ pub fn parse_command(line: [u8]) -> Command fails BadLine {
 }
 
 fn parse_name(word: Str) -> Name { Name.of(word) else fail BadLine.bad_name }
+
+fn parse_count(word: Str) -> Size? { Size.of(try word.parse_digits(10)) }
 
 fn parse_pattern(word: Str) -> Pattern {
   Pattern.read(word) else fail BadLine.usage("replay [SUBSCRIBER:MESSAGE:KIND...]")
@@ -97,6 +102,8 @@ pub fn refusal_reason(refusal: Refusal) -> Text {
   match refusal {
     :name_taken => "that name has already subscribed"
     :other_topics => "that name had other topics in the replayed input"
+    :no_such_subscriber => "that name hasn't subscribed"
+    :past_the_end => "that stream doesn't have so many lines"
     :no_such_liberty(pattern) => "no liberty matches {pattern}"
     :replayed => "the run was replayed"
   }

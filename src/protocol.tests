@@ -23,7 +23,13 @@ test "a subscriber can't have a name that would match everyone's liberties" {
   expect parse_command("subscribe * orders") fails :wildcard_name
 }
 
+test "a resume needs a count that's in range" {
+  expect parse_command(
+    "resume ann {each("", "-1", "x", "1 2", "99999999999999999999")}"
+  ) fails :usage(_)
+}
+
 test "no line makes the parser panic" (rest: List<u8>) {
-  verb = each("", "publish ", "subscribe ", "replay ")
+  verb = each("", "publish ", "subscribe ", "resume ann ", "replay ")
   _ = parse_command(concat([verb, rest])) catch _ { return }
 }

@@ -9,7 +9,13 @@ import ./stream { Stream }
 // What a subscriber is sent.
 pub type Event = message(Message) | flushed
 
-pub type Refusal = name_taken | other_topics | no_such_liberty(Pattern) | replayed
+pub type Refusal =
+  | name_taken
+  | other_topics
+  | no_such_subscriber
+  | past_the_end
+  | no_such_liberty(Pattern)
+  | replayed
 
 // A command that deliveries depend on.
 type Input = subscribe(name: Name, topics: Frozen<Set<Text>>) | publish(Frozen<Post>) | flush
@@ -74,6 +80,16 @@ pub fn Run.subscribe(edit self, name: Name, topics: Set<Text>) -> Cursor fails R
   if subscriber.topics.value != topics { fail Refusal.other_topics }
   subscriber.is_claimed = true
   Cursor { name, replay_count: @replay_count, position: 0 }
+}
+
+// Returns a cursor for a client that already has the first `position` events of a stream.
+pub fn Run.resume(self, name: Name, position: Size) -> Cursor fails Refusal {
+  subscriber = @subscribers.get(name) else fail Refusal.no_such_subscriber
+
+  // A position from before a replay would skip or repeat messages of the new stream.
+  if not subscriber.is_claimed { fail Refusal.replayed }
+  if position > subscriber.events.size() { fail Refusal.past_the_end }
+  Cursor { name, replay_count: @replay_count, position }
 }
 
 fn Run.add_subscriber(edit self, name: Name, topics: Frozen<Set<Text>>) {

@@ -107,9 +107,14 @@ fn run_command(
     :publish(post) => "ok {change_run(run => run.publish(Frozen.of(post)))}"
     :flush => "ok {change_run(run => run.flush())}"
     :report => "ok {send_report(edit connection)}"
-    :subscribe(_, _) if cursor is not none => "error this connection already has a subscriber"
+    :subscribe(_, _) | :resume(_, _) if cursor is not none =>
+      "error this connection already has a subscriber"
     :subscribe(name, topics) => {
       cursor = change_run(run => run.subscribe(name, topics))
+      "ok"
+    }
+    :resume(name, position) => {
+      cursor = shared_state.read(Broker, run => run.resume(name, position))
       "ok"
     }
     :replay(off) => {
