@@ -12,5 +12,9 @@ pub fn is_name(text: Str) -> Bool {
 // A message as its publisher gives it.
 pub data Post { publisher: Name, topic: Name, key: Name?, payload: Text }
 
+pub fn Post.size(self) -> Int {
+  @publisher.size + @topic.size + (@key?.size else 0) + @payload.size
+}
+
 // Ids count up from 1, in the order that the broker accepts posts. Copies share their post.
 pub data Message { id: Int, post: Frozen<Post> }

@@ -105,6 +105,7 @@ pub fn refusal_reason(refusal: Refusal) -> Text {
     :no_such_subscriber => "that name hasn't subscribed"
     :past_the_end => "that stream doesn't have so many lines"
     :no_such_liberty(pattern) => "no liberty matches {pattern}"
+    :full => "the run is full"
     :replayed => "the run was replayed"
   }
 }

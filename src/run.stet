@@ -4,6 +4,7 @@ import ./contract { Contract }
 import ./liberty { Liberty, Pattern }
 import ./message { Message, Name, Post }
 import ./oddity { Chooser, Deal, Oddity }
+import ./quota { Quota }
 import ./stream { Stream }
 
 // What a subscriber is sent.
@@ -16,6 +17,7 @@ pub type Refusal =
   | past_the_end
   | no_such_liberty(Pattern)
   | replayed
+  | full
 
 // A command that deliveries depend on.
 type Input = subscribe(name: Name, topics: Frozen<Set<Text>>) | publish(Frozen<Post>) | flush
@@ -45,6 +47,9 @@ pub type Run {
   always_off: Frozen<List<Pattern>>,
   off: Frozen<Set<Pattern>>,  // those, and the ones that the latest replay named
   pub readonly replay_count: Int = 0,
+  limits: Quota,
+  room: Quota,              // what's left of those
+  is_flushed: Bool = true,  // whether nothing has been published since the last flush
   inputs: Queue<Input> = Queue(),
   message_count: Int = 0,
   subscribers: Table<Text, Subscriber> = Table(),
@@ -54,10 +59,17 @@ pub type Run {
   audiences: Table<Text, List<Name>> = Table(),
 }
 
-pub fn Run.new(contract: Contract, seed: u64, off: [Pattern] = []) -> Run {
+pub fn Run.new(
+  contract: Contract,
+  seed: u64,
+  off: [Pattern] = [],
+  limits: Quota = quota.per_run,
+) -> Run {
   Run {
     contract: Frozen.of(contract),
     seed,
+    limits,
+    room: limits,
     always_off: Frozen.of(copy off),
     off: Frozen.of(Set.of(off)),
   }
@@ -68,6 +80,11 @@ pub fn Run.visit_tables(edit self, edit visitor: Visitor) {
   @inputs.visit(edit visitor)
   @liberties.visit(edit visitor)
   @audiences.visit(edit visitor)
+}
+
+fn Run.spend(edit self, need: Quota) {
+  if not @room.covers(need) { fail Refusal.full }
+  @room.spend(need)
 }
 
 // Adds a subscriber, or claims one that a replay has added. A stream can be claimed only once,
@@ -93,6 +110,8 @@ pub fn Run.resume(self, name: Name, position: Size) -> Cursor fails Refusal {
 }
 
 fn Run.add_subscriber(edit self, name: Name, topics: Frozen<Set<Text>>) {
+  bytes = name.size + topics.value.keys().sum(topic => topic.size)
+  @spend(Quota { subscribers: 1, steps: 1 + topics.value.size, bytes })
   @inputs.push_back(:subscribe(name, topics))
   @subscribers.put(name, Subscriber {
     topics,
@@ -107,15 +126,15 @@ fn Run.add_subscriber(edit self, name: Name, topics: Frozen<Set<Text>>) {
 }
 
 // Returns the new message's id.
-pub fn Run.publish(edit self, post: Frozen<Post>) -> Int uses nothing {
+pub fn Run.publish(edit self, post: Frozen<Post>) -> Int fails Refusal uses nothing {
+  audience = copy (@audiences.get(post.topic) else [])
+  @spend(Quota { steps: 1 + audience.size, bytes: post.value.size() })
   @inputs.push_back(:publish(post))
+  @is_flushed = false
   @message_count += 1
   message = Message { id: @message_count, post }
-  if @audiences.get(post.topic) is some(audience) {
-    var deal = Deal()
-    for name in copy audience { @offer(name, message, edit deal) }
-  }
-
+  var deal = Deal()
+  for name in audience { @offer(name, message, edit deal) }
   message.id
 }
 
@@ -134,8 +153,14 @@ fn Run.offer(edit self, name: Name, message: Message, edit deal: Deal) {
 }
 
 // Releases everything that's held, and returns how many deliveries that was.
-pub fn Run.flush(edit self) -> Int uses nothing {
+pub fn Run.flush(edit self) -> Int fails Refusal uses nothing {
+  // A flush that may have something to release is let through even if the run is full.
+  need = Quota { steps: 1 + @subscribers.size() }
+  if @is_flushed and not @room.covers(need) { fail Refusal.full }
+  @room.spend(need)
   @inputs.push_back(:flush)
+  @is_flushed = true
+
   var count = 0
   for name in @subscribers.keys() {
     edit subscriber = @subscribers.at_to_edit(name)
@@ -152,7 +177,7 @@ pub fn Run.flush(edit self) -> Int uses nothing {
 pub fn Run.replay(edit self, off: [Pattern]) fails Refusal uses nothing {
   if @first_unmatched(off) is some(pattern) { fail Refusal.no_such_liberty(pattern) }
 
-  var next = Run(@contract.value, @seed, @always_off.value)
+  var next = Run(@contract.value, @seed, @always_off.value, @limits)
   next.off = Frozen.of(Set.of(@always_off.value + off))
   next.replay_count = @replay_count + 1
   @inputs.each(input => match input {

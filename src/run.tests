@@ -216,3 +216,30 @@ test "a replay, and what follows it, is like a new run with those liberties off"
     expect replayed.run.all_events(name) == fresh.run.all_events(name)
   }
 }
+
+test "a full run refuses more, but still flushes and replays" (seed: u64) {
+  var run = Run(Contract {}, seed, limits: Quota { ..quota.per_run, steps: 8 })
+  post = Frozen.of(Post { publisher: "p", topic: "t", key: none, payload: "" })
+  _ = run.subscribe("ann", Set.of(["t"]))
+  for id in 1..=3 { expect run.publish(post) == id }
+  expect run.publish(post) fails :full
+
+  _ = run.flush()
+  expect run.flush() fails :full
+  ids = run.ids("ann")
+  expect ids.sorted() == [1, 2, 3]
+
+  run.replay([])
+  expect run.ids("ann") == ids
+  expect run.publish(post) fails :full
+}
+
+test "subscribers and bytes are limited too" {
+  var run = Run(Contract {}, 1, limits: Quota { subscribers: 1, steps: 100, bytes: 10 })
+  _ = run.subscribe("a", Set.of(["t"]))
+  expect run.subscribe("b", Set.of(["t"])) fails :full
+
+  post = Post { publisher: "p", topic: "t", key: "k", payload: "12345" }
+  expect run.publish(Frozen.of(Post { ..post, payload: "123456" })) fails :full
+  expect run.publish(Frozen.of(post)) == 1
+}

@@ -2,6 +2,7 @@
 import net
 import shared_state { SharedState }
 import tasks
+import server/config
 import server/listener
 import ./protocol { Command }
 import ./run { Cursor, Refusal, Run }
@@ -104,6 +105,7 @@ fn run_command(
   command: Command,
 ) -> Text {
   match command {
+    :publish(_) | :subscribe(_, _) if not config.has_memory_for_growth() => "error out of memory"
     :publish(post) => "ok {change_run(run => run.publish(Frozen.of(post)))}"
     :flush => "ok {change_run(run => run.flush())}"
     :report => "ok {send_report(edit connection)}"
