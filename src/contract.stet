@@ -28,8 +28,18 @@ fn Field.is_shared(self, a: Post, b: Post) -> Bool {
   }
 }
 
+pub spec fn promises_order(contract: Contract, a: Post, b: Post) -> Bool {
+  any scope in contract.order {
+    (a.topic == b.topic or not scope.fields.has(:topic))
+      and (a.publisher == b.publisher or not scope.fields.has(:publisher))
+      and ((b.key is not none and a.key == b.key) or not scope.fields.has(:key))
+  }
+}
+
 // Whether these two have to arrive in the order that they were published.
 pub fn Contract.orders(self, a: Post, b: Post) -> Bool {
+  claim result == promises_order(self, a, b)
+
   @order.any(scope => scope.fields.all(field => field.is_shared(a, b)))
 }
 

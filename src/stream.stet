@@ -2,7 +2,9 @@
 // it as far as the contract allows, so no plan can put messages out of their promised order.
 //
 // Time is counted in the messages that have been offered, since a clock wouldn't repeat.
-import ./contract { Contract }
+part stream_rules
+
+import ./contract { Contract, promises_order }
 import ./message { Message }
 
 pub const max_wait = 1024
@@ -24,65 +26,121 @@ pub fn Plan.is_legal(self, contract: Contract) -> Bool {
 
 data Delivery {
   message: Message,
-  due: Int,         // It goes out just ahead of the offer that has this number.
-  is_pinned: Bool,  // Later messages of its scope have to stay behind it.
+  due: Int,  // It goes out just ahead of the offer that has this number.
+  is_copy: Bool,
 }
 
 pub type Stream {
   contract: Frozen<Contract>,
   next_offer: Int = 0,
+  last_id: Int = 0,
   held: List<Delivery> = [],  // in the order that they'll go out
+  offered: ProofOnly<List<Message>> = proof_only([]),
+  sent: ProofOnly<List<Delivery>> = proof_only([]),
 }
+  claim keeps_order(@contract.value, @sent + @held)
+  claim marks_copies(@contract.value, @sent + @held)
+  claim every message in @offered { message.id <= @last_id }
+  claim every delivery in @sent + @held { @offered.has(delivery.message) }
+  claim if @contract.losses is :forbidden {
+    every message in @offered { carries(@sent + @held, message) }
+  }
 
 pub fn Stream.new(contract: Frozen<Contract>) -> Stream { Stream { contract } }
 
 // Takes the subscriber's next message, and returns the deliveries that are now due.
 pub fn Stream.offer(edit self, message: Message, plan: Plan) -> List<Message> {
-  require plan.is_legal(@contract.value)
+  require plan.is_legal(@contract.value), message.id > @last_id
+  claim @contract == old @contract
+  claim @offered == old @offered + [message]
+  claim messages(@sent) == messages(old @sent) + result
+
+  // It takes no liberty that wasn't planned.
+  claim if (old @held).is_empty() and plan == Plan {} { result == [message] and @held.is_empty() }
 
   number = @next_offer
   @next_offer += 1
-  if not plan.is_lost {
-    wanted = if plan.wait == 0 { number } else { @next_offer + plan.wait }
-    due = @hold_first(message, wanted)
-    for wait in plan.copies { @hold_copy(message, due, wait) }
+  if plan.is_lost {
+    @last_id = message.id
+    @offered = proof_only(@offered + [message])
+  } else {
+    first = @hold_first(message, if plan.wait == 0 { number } else { @next_offer + plan.wait })
+    for wait in plan.copies { @hold_copy(first, wait) }
   }
 
   @release(@first_due_after(@next_offer, from: 0))
 }
 
 // Returns every delivery that was still held.
-pub fn Stream.flush(edit self) -> List<Message> { @release(@held.size) }
+pub fn Stream.flush(edit self) -> List<Message> {
+  claim @contract == old @contract and @offered == old @offered
+  claim messages(@sent) == messages(old @sent) + result
+  claim result == messages(old @held) and @held.is_empty()
+  claim if @contract.losses is :forbidden {
+    every message in @offered { messages(@sent).has(message) }
+  }
 
-// Returns when the message is due, which is later than was wanted if it has to follow another.
-fn Stream.hold_first(edit self, message: Message, wanted: Int) -> Int {
-  from = @first_legal_place(message)
-  due = if from == 0 { wanted } else { max(wanted, @held[from - 1].due) }
-  @held.insert(@first_due_after(due, from), Delivery { message, due, is_pinned: true })
-  due
+  @release(@held.size)
 }
 
-fn Stream.hold_copy(edit self, message: Message, first_due: Int, wait: Wait) {
-  due = if wait == 0 { first_due } else { max(first_due, @next_offer) + wait }
-  is_pinned = @contract.duplicates is not :unordered
-  @held.insert(@first_due_after(due, from: 0), Delivery { message, due, is_pinned })
+// Returns the message's place. It's due later than was wanted if it has to follow another.
+fn Stream.hold_first(edit self, message: Message, wanted: Int) -> Int {
+  proved require message.id > @last_id
+  claim 0 <= result < @held.size
+  claim @offered == old @offered + [message]
+
+  from = @first_legal_place(message)
+  due = if from == 0 { wanted } else { max(wanted, @held[from - 1].due) }
+  place = @first_due_after(due, from)
+  delivery = Delivery { message, due, is_copy: false }
+  proof first_fits(@contract.value, @sent + @held, @sent.size + place, delivery)
+  proof insert_behind(@sent, @held, place, delivery)
+  @held.insert(place, delivery)
+  @last_id = message.id
+  @offered = proof_only(@offered + [message])
+  place
+}
+
+// Holds a copy of the delivery at `first`, somewhere behind it.
+fn Stream.hold_copy(edit self, first: Int, wait: Wait) {
+  proved require @contract.duplicates is not :forbidden
+  proved require 0 <= first < @held.size and @held[first].message.id == @last_id
+  claim @held.size == old @held.size + 1 and @held[first] == old @held[first]
+
+  original = @held[first]
+  due = if wait == 0 { original.due } else { max(original.due, @next_offer) + wait }
+  place = @first_due_after(due, from: first + 1)
+  delivery = Delivery { message: original.message, due, is_copy: true }
+  proof copy_fits(@contract.value, @sent + @held, @sent.size + first, @sent.size + place, delivery)
+  proof insert_behind(@sent, @held, place, delivery)
+  @held.insert(place, delivery)
 }
 
 // The place just behind the last delivery that `message` may not overtake.
 fn Stream.first_legal_place(self, message: Message) -> Int {
-  blocker = @held.find_last_where(
-    other => other.is_pinned
-      and @contract.value.orders(other.message.post.value, message.post.value)
-  ) else return 0
+  claim 0 <= result <= @held.size
+  claim every at in result..@held.size { may_overtake(@contract.value, message, @held[at]) }
+
+  blocker = @held.find_last_where(other => {
+    is_free = other.is_copy and @contract.duplicates is :unordered
+    not is_free and @contract.value.orders(other.message.post.value, message.post.value)
+  }) else return 0
+
   blocker + 1
 }
 
 fn Stream.first_due_after(self, due: Int, from: Int) -> Int {
+  claim from <= result <= @held.size
+
   from + @held[from..].partition_point(delivery => delivery.due <= due)
 }
 
 fn Stream.release(edit self, count: Int) -> List<Message> {
+  claim messages(@sent) == messages(old @sent) + result
+
   released = @held[..count].map(delivery => delivery.message)
+  @sent = proof_only(@sent + @held[..count])
   @held.remove_range(0, count)
+  prove @sent + @held == old @sent + old @held
   released
 }

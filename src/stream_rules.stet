@@ -1,0 +1,95 @@
+// What it means for a stream to obey its contract, and why every Stream does.
+part of stream
+
+// This holds at every moment, for any plans. `got` is all that `offer` and `flush` have returned.
+pub proof fn obeys_its_contract(stream: Stream) {
+  spec contract = stream.contract.value
+  spec got = messages(stream.sent)
+
+  // Nothing is made up or altered.
+  claim every message in got { stream.offered.has(message) }
+
+  // Nothing comes twice, unless that's allowed.
+  claim if contract.duplicates is :forbidden {
+    every j in 0..got.size {
+      every i in 0..j { got[i].id != got[j].id }
+    }
+  }
+
+  // Nothing comes out of its promised order, except an unordered duplicate.
+  claim every j in 0..got.size {
+    every i in 0..j {
+      if got[i].id > got[j].id and promises_order(contract, got[j].post.value, got[i].post.value) {
+        contract.duplicates is :unordered and any k in 0..j { got[k] == got[j] }
+      }
+    }
+  }
+}
+
+spec fn messages(line: [Delivery]) -> [Message] { line.map(delivery => delivery.message) }
+
+spec fn carries(line: [Delivery], message: Message) -> Bool {
+  any delivery in line { delivery.message == message }
+}
+
+spec fn may_overtake(contract: Contract, message: Message, other: Delivery) -> Bool {
+  (other.is_copy and contract.duplicates is :unordered)
+    or not promises_order(contract, other.message.post.value, message.post.value)
+}
+
+// A line is a stream's deliveries: those that were sent, and then those that are held.
+spec fn keeps_order(contract: Contract, line: [Delivery]) -> Bool {
+  every j in 0..line.size {
+    every i in 0..j {
+      line[i].message.id <= line[j].message.id or may_overtake(contract, line[i].message, line[j])
+    }
+  }
+}
+
+// A delivery is marked as a copy just if it is one, and then the contract allows it.
+spec fn marks_copies(contract: Contract, line: [Delivery]) -> Bool {
+  every j in 0..line.size {
+    if line[j].is_copy {
+      contract.duplicates is not :forbidden and any i in 0..j { line[i].message == line[j].message }
+    } else {
+      every i in 0..j { line[i].message.id != line[j].message.id }
+    }
+  }
+}
+
+spec fn inserted(line: [Delivery], place: Int, delivery: Delivery) -> [Delivery] {
+  require 0 <= place <= line.size
+
+  line[..place] + [delivery] + line[place..]
+}
+
+proof fn insert_behind(sent: [Delivery], held: [Delivery], place: Int, delivery: Delivery) {
+  require 0 <= place <= held.size
+  claim sent + inserted(held, place, delivery) == inserted(sent + held, sent.size + place, delivery)
+}
+
+// The newest message can go anywhere behind the deliveries that it may not overtake.
+proof fn first_fits(contract: Contract, line: [Delivery], place: Int, delivery: Delivery) {
+  require keeps_order(contract, line), marks_copies(contract, line)
+  require 0 <= place <= line.size, not delivery.is_copy
+  require every other in line { other.message.id < delivery.message.id }
+  require every at in place..line.size { may_overtake(contract, delivery.message, line[at]) }
+  claim keeps_order(contract, inserted(line, place, delivery))
+  claim marks_copies(contract, inserted(line, place, delivery))
+}
+
+// A copy of the newest message can go anywhere behind it, since it overtakes nothing more.
+proof fn copy_fits(
+  contract: Contract,
+  line: [Delivery],
+  first: Int,
+  place: Int,
+  delivery: Delivery,
+) {
+  require keeps_order(contract, line), marks_copies(contract, line)
+  require 0 <= first < place <= line.size, line[first].message == delivery.message
+  require delivery.is_copy, contract.duplicates is not :forbidden
+  require every other in line { other.message.id <= delivery.message.id }
+  claim keeps_order(contract, inserted(line, place, delivery))
+  claim marks_copies(contract, inserted(line, place, delivery))
+}
