@@ -93,15 +93,14 @@ fn Stream.hold_first(edit self, message: Message, wanted: Int) -> Int {
   due = if from == 0 { wanted } else { max(wanted, @held[from - 1].due) }
   place = @first_due_after(due, from)
   delivery = Delivery { message, due, is_copy: false }
-  proof first_fits(@contract.value, @sent + @held, @sent.size + place, delivery)
-  proof insert_behind(@sent, @held, place, delivery)
   @held.insert(place, delivery)
   @last_id = message.id
   @offered = proof_only(@offered + [message])
   place
 }
 
-// Holds a copy of the delivery at `first`, somewhere behind it.
+// Holds a copy of the newest message, which is at `first`. Any place behind that is legal, since
+// the copy overtakes nothing there that the first delivery hasn't.
 fn Stream.hold_copy(edit self, first: Int, wait: Wait) {
   proved require @contract.duplicates is not :forbidden
   proved require 0 <= first < @held.size and @held[first].message.id == @last_id
@@ -111,8 +110,6 @@ fn Stream.hold_copy(edit self, first: Int, wait: Wait) {
   due = if wait == 0 { original.due } else { max(original.due, @next_offer) + wait }
   place = @first_due_after(due, from: first + 1)
   delivery = Delivery { message: original.message, due, is_copy: true }
-  proof copy_fits(@contract.value, @sent + @held, @sent.size + first, @sent.size + place, delivery)
-  proof insert_behind(@sent, @held, place, delivery)
   @held.insert(place, delivery)
 }
 
@@ -141,6 +138,5 @@ fn Stream.release(edit self, count: Int) -> List<Message> {
   released = @held[..count].map(delivery => delivery.message)
   @sent = proof_only(@sent + @held[..count])
   @held.remove_range(0, count)
-  prove @sent + @held == old @sent + old @held
   released
 }

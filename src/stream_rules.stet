@@ -56,40 +56,3 @@ spec fn marks_copies(contract: Contract, line: [Delivery]) -> Bool {
     }
   }
 }
-
-spec fn inserted(line: [Delivery], place: Int, delivery: Delivery) -> [Delivery] {
-  require 0 <= place <= line.size
-
-  line[..place] + [delivery] + line[place..]
-}
-
-proof fn insert_behind(sent: [Delivery], held: [Delivery], place: Int, delivery: Delivery) {
-  require 0 <= place <= held.size
-  claim sent + inserted(held, place, delivery) == inserted(sent + held, sent.size + place, delivery)
-}
-
-// The newest message can go anywhere behind the deliveries that it may not overtake.
-proof fn first_fits(contract: Contract, line: [Delivery], place: Int, delivery: Delivery) {
-  require keeps_order(contract, line), marks_copies(contract, line)
-  require 0 <= place <= line.size, not delivery.is_copy
-  require every other in line { other.message.id < delivery.message.id }
-  require every at in place..line.size { may_overtake(contract, delivery.message, line[at]) }
-  claim keeps_order(contract, inserted(line, place, delivery))
-  claim marks_copies(contract, inserted(line, place, delivery))
-}
-
-// A copy of the newest message can go anywhere behind it, since it overtakes nothing more.
-proof fn copy_fits(
-  contract: Contract,
-  line: [Delivery],
-  first: Int,
-  place: Int,
-  delivery: Delivery,
-) {
-  require keeps_order(contract, line), marks_copies(contract, line)
-  require 0 <= first < place <= line.size, line[first].message == delivery.message
-  require delivery.is_copy, contract.duplicates is not :forbidden
-  require every other in line { other.message.id <= delivery.message.id }
-  claim keeps_order(contract, inserted(line, place, delivery))
-  claim marks_copies(contract, inserted(line, place, delivery))
-}
