@@ -185,6 +185,20 @@ test "a resume is refused if it can't carry on the same stream" with scenarios {
   })
 }
 
+test "a report that a replay interrupts ends in an error, and doesn't mix the two" with scenarios {
+  with_server("--losses allowed", () => {
+    // The long name makes the report too large to be sent until its client reads.
+    expect send("ann", "subscribe {"n".repeat(255)} t\n") == "ok\n"
+    _ = send("shop", "publish p t k\n".repeat(3000))
+    start = write_bytes("reader", "report\n", 0s).bytes().utf8_lossy()
+    wait(1s)
+    expect send("shop", "replay *:*:*\n") == "ok\n"
+
+    report = start + receive("reader")
+    expect report.ends_with("\nerror the run was replayed\n") and not report.contains("\noff ")
+  })
+}
+
 test "a shutdown doesn't wait for an idle client" with scenarios {
   with_server("", () => {
     expect send("shop", "publish shop orders k\n") == "ok 1\n"

@@ -1,30 +1,138 @@
-// Checks the built broker on real sockets, with many clients at once.
+// Checks the built broker on real sockets, with a run filled to each of its limits.
 import exec
 import net
 import settings
+import streams
 import unix
 
-fn main() {
+const max_line_size = 1 << 20
+
+type Client { socket: net.Conn, lines: streams.LineReader }
+
+fn Client.new(port: net.Port) -> Client {
+  Client {
+    socket: net.connect("127.0.0.1", port),
+    lines: streams.LineReader.new_fail_fast(2 * max_line_size),
+  }
+}
+
+fn Client.receive(edit self) -> Text {
+  if not @socket.next_line(edit @lines) { panic("the broker closed the connection") }
+  @lines.line().utf8_lossy()
+}
+
+fn Client.ask(edit self, command: Str) -> Text {
+  @socket.add("{command}\n")
+  @receive()
+}
+
+// Reads a subscriber's stream up to the next flush, and returns its messages' ids.
+fn Client.receive_ids(edit self) -> List<Int> {
+  var ids = List<Int>()
+  loop {
+    line = @receive()
+    if line == "flushed" { return ids }
+    ids.push(line.split(' ').get(1)?.to_int() else panic("a line isn't a message"))
+  }
+}
+
+fn ensure(holds: Bool, rule: Str) {
+  if not holds {
+    Log.line("it should be true that {rule}")
+    panic("a check failed")
+  }
+}
+
+fn with_broker<E>(trial: fn(net.Port) fails E) {
   program = Env.get("PROGRAM") else panic("PROGRAM isn't set")
   port = settings.port("PORT") else panic("PORT isn't set")
-  command = exec.any_program(program, ["--listen", "127.0.0.1:{port}"])
+  command = exec.any_program(program, ["--listen", "127.0.0.1:{port}", "--order", "key"])
   :started(server) = exec.start(command, exec.Start { output: :pipe, error: :inherit })
-    else panic("the server didn't start")
-  if Exec.stream(server, :output)?.next() is none { panic("the server didn't start") }
+    else panic("the broker didn't start")
+  if Exec.stream(server, :output)?.next() is none { panic("the broker didn't start") }
 
-  var clients = List<net.Conn>(), ids = List<Int>()
-  for _ in 0..100 { clients.push(net.connect("127.0.0.1", port)) }
-  for client in clients { client.add("publish shop orders k\n".bytes) }
-  for client in clients {
-    reply = (client.next() else []).utf8_lossy()
-    ids.push(reply.trim().trim_prefix("ok ").to_int() else panic("no id"))
-  }
-
-  if ids.sorted() != List.filled_by(100, i => i + 1) { panic("wrong ids") }
+  trial(port)
 
   // On Windows, :term is a kill.
   stopped = exec.stop(server, :term, 10s)
-  if stopped is not :exited(0) and Process.system() is not :windows {
-    panic("the server didn't stop cleanly")
+  ensure(stopped is :exited(0) or Process.system() is :windows, "the broker stops cleanly")
+}
+
+fn ids_up_to(count: Size) -> List<Int> { List.filled_by(count, i => i + 1) }
+
+// The subscriber reads nothing until the end.
+fn try_most_messages(port: net.Port) {
+  count = 499_999
+  var ann = Client(port), shop = Client(port)
+  ensure(ann.ask("subscribe ann t") == "ok", "ann can subscribe")
+  for batch in ids_up_to(count).chunks(1000) {
+    shop.socket.add(batch.map(id => "publish shop t k{id % 7}\n").join(""))
+    for id in batch {
+      ensure(shop.receive() == "ok {id}", "each message is accepted")
+    }
   }
+
+  ensure(shop.ask("publish shop t k") == "error the run is full", "one more is refused")
+  ensure(shop.ask("flush").starts_with("ok"), "a full run can be flushed")
+  ids = ann.receive_ids()
+  ensure(not ids.is_sorted(), "some messages are reordered")
+  ensure(
+    ids.sorted_by(id => id % 7) == ids_up_to(count).sorted_by(id => id % 7),
+    "each key's messages come once and in order",
+  )
+
+  _ = shop.ask("report")
+  var line = shop.receive(), entries = 0
+  while line.starts_with("taken ann:") {
+    entries += 1
+    line = shop.receive()
+  }
+
+  ensure(entries > 100_000 and line == "ok {entries}", "the report is whole")
+  for (command, expected) in [("replay *:*:*", ids_up_to(count)), ("replay", ids)] {
+    var again = Client(port)
+    ensure(shop.ask(command) == "ok" and again.ask("subscribe ann t") == "ok", "it replays")
+    ensure(again.receive_ids() == expected, "a replay gives the right stream")
+  }
+}
+
+fn try_most_subscribers(port: net.Port) {
+  var shop = Client(port)
+  for i in 0..=1000 {
+    var client = Client(port)
+    expected = if i < 1000 { "ok" } else { "error the run is full" }
+    ensure(client.ask("subscribe s{i} t") == expected, "just 1000 can subscribe")
+  }
+
+  for id in 1..=60 { _ = shop.ask("publish shop t k{id}") }
+  _ = shop.ask("flush")
+  var seen = Set<List<Int>>()
+  for i in 0..1000 {
+    var client = Client(port)
+    ensure(client.ask("resume s{i} 0") == "ok", "each can resume")
+    ids = client.receive_ids()
+    ensure(ids.sorted() == ids_up_to(60), "each gets every message once")
+    ensure(seen.add(ids), "each gets a different stream")
+  }
+}
+
+fn try_largest_messages(port: net.Port) {
+  var ann = Client(port), shop = Client(port)
+  ensure(ann.ask("subscribe ann t") == "ok", "ann can subscribe")
+  command = "publish shop t k ".pad_end(max_line_size, 'x')
+  for id in 1..=256 {
+    ensure(shop.ask(command) == "ok {id}", "the longest line is accepted")
+  }
+
+  ensure(shop.ask(command) == "error the run is full", "one more is refused")
+  _ = shop.ask("flush")
+  ensure(ann.receive() == command.replace("publish", "message 1"), "a payload comes whole")
+  ensure(ann.receive_ids() == ids_up_to(256)[1..], "the rest come in order")
+  ensure(shop.ask("{command}x").starts_with("error a line may"), "a longer line is refused")
+}
+
+fn main() {
+  with_broker(try_most_messages)
+  with_broker(try_most_subscribers)
+  with_broker(try_largest_messages)
 }
