@@ -13,3 +13,21 @@
 4. The same seed and the same ordered input give me the same deliveries.
 5. The report lists every liberty taken: with all of them switched off, I get each message once, at once and in order.
 6. Switching a liberty off leaves the others as they were, and the contract still holds.
+
+## Other rules
+- The ordered input is the subscribes, publishes and flushes, in the order that the broker accepted them. Clients that race may be ordered differently next time, but `replay` keeps the recorded order.
+- A subscriber's stream can depend on which others share its topics. It doesn't depend on which of them subscribed first between two publishes.
+- A subscriber gets only what's published after it subscribes. Topics match exactly, with no wildcards.
+- A publisher is the name in the command, whichever connection sends it.
+- Messages without a key aren't ordered by any scope that has `key`.
+- A copy looks just like the first delivery.
+- A loss is decided when the message is published, so a flush loses nothing. A liberty is reported from then too, even if it turns out to change no order.
+- A subscriber's stream goes on growing while its client is slow or away. A client that closes its sending side counts as away.
+- A name can subscribe once, and once more after each replay. Otherwise it has to `resume`, whose count includes `flushed` lines.
+- A connection has at most one subscriber, and can still send any other command.
+- Each replay's list replaces the last one's, and also applies to what's published afterward.
+- A replay is refused if a pattern names a subscriber or a message but matches no liberty. `--off` can't be checked in that way.
+- A replay cuts off a stream or a report that's still being sent. The stream ends with `replayed`, and the report with an error.
+- A full run refuses a flush only if nothing has been published since the last one.
+- If memory runs short before the run is full, publishes and subscribes get `error out of memory`.
+- A connection has a minute to send its first command, and can then be idle for any time.
