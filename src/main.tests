@@ -97,7 +97,7 @@ const example_stream = """
 
   """
 
-// A seed in a bug report has to go on giving the same stream, so this pins one.
+// This pins a seed's stream on the wire, and seeds.tests pins more.
 test "README.md's example gives its stream and its report" with scenarios {
   with_server(example_flags, () => {
     expect send("ann", "subscribe ann orders\n") == "ok\n"
