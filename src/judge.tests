@@ -1,7 +1,8 @@
 // Says whether a stream obeys a contract. It's written from the spec's words, and calls none of the
-// broker's code. A stream is a list of message ids, and the post with id n is `posts[n - 1]`.
+// broker's code. The post with id n is `posts[n - 1]`.
 import ./contract { Contract, Scope }
-import ./message { Post }
+import ./message { Message, Post }
+import ./run { Event }
 
 fn are_in_scope(scope: Scope, a: Post, b: Post) -> Bool {
   if scope.fields.has(:topic) and a.topic != b.topic { return false }
@@ -9,7 +10,7 @@ fn are_in_scope(scope: Scope, a: Post, b: Post) -> Bool {
   not scope.fields.has(:key) or (b.key is not none and a.key == b.key)
 }
 
-// Returns the first rule that a flushed stream breaks. `owed` is what was published to it.
+// Returns the first rule that a flushed stream of ids breaks. `owed` is what was published to it.
 pub fn breach(contract: Contract, posts: [Post], owed: [Int], stream: [Int]) -> Text? {
   for at, id in stream {
     if not owed.has(id) { return "{id} wasn't published to this subscriber" }
@@ -29,6 +30,37 @@ pub fn breach(contract: Contract, posts: [Post], owed: [Int], stream: [Int]) -> 
   none
 }
 
+pub fn ids(events: [Event]) -> List<Int> {
+  events.filter_map(event => if event is :message(message) { message.id } else { none })
+}
+
+// The ids that come ahead of each `flushed`, and then those that follow the last.
+pub fn ids_by_flush(events: [Event]) -> List<List<Int>> {
+  events.split_where(event => event is :flushed).map(part => ids(part))
+}
+
+// Returns the first rule that a whole stream breaks. `owed` is what a broker that took no liberties
+// would send, and ends with a flush. Each flush has to settle all that was published before it.
+pub fn whole_breach(contract: Contract, posts: [Post], owed: [Event], stream: [Event]) -> Text? {
+  for event in stream {
+    if event is :message(message) and posts.get(message.id - 1) != message.post.value {
+      return "{message.id} isn't as it was published"
+    }
+  }
+
+  (owed_parts, parts) = (ids_by_flush(owed), ids_by_flush(stream))
+  if parts.size != owed_parts.size { return "it has the wrong number of flushes" }
+  for at, part in parts {
+    for id in part {
+      if owed_parts[..at].any(earlier => earlier.has(id)) { return "{id} came after its flush" }
+    }
+
+    if breach(contract, posts, owed_parts[at], part) is some(rule) { return rule }
+  }
+
+  none
+}
+
 test "the judge notices each kind of breach" {
   posts = List.filled(2, Post { publisher: "p", topic: "t", key: none, payload: "" })
   strict = Contract { order: [Scope { fields: [:topic] }] }
@@ -40,4 +72,27 @@ test "the judge notices each kind of breach" {
   expect breach(Contract { ..strict, duplicates: :ordered }, posts, [1, 2], [1, 2, 1])
     == "2 overtook 1"
   expect breach(Contract { ..strict, duplicates: :unordered }, posts, [1, 2], [1, 2, 1]) is none
+}
+
+test "the judge looks at each flush, and at the whole of each message" {
+  post = Post { publisher: "p", topic: "t", key: none, payload: "tea" }
+  (posts, flushed) = ([post, post], Event.flushed)
+  one = Event.message(Message { id: 1, post: Frozen.of(post) })
+  two = Event.message(Message { id: 2, post: Frozen.of(post) })
+  altered = Event.message(Message { id: 1, post: Frozen.of(Post { ..post, payload: "" }) })
+  owed = [one, flushed, two, flushed]
+  loosest = Contract { duplicates: :unordered, losses: :allowed }
+
+  expect whole_breach(Contract {}, posts, owed, owed) is none
+  expect whole_breach(Contract {}, posts, owed, [flushed, one, two, flushed]) == "1 was lost"
+  expect whole_breach(loosest, posts, owed, [one, one, flushed, flushed]) is none
+  expect whole_breach(loosest, posts, owed, [flushed, one, flushed]) == "1 came after its flush"
+  expect whole_breach(loosest, posts, owed, [one, flushed, flushed, one])
+    == "1 came after its flush"
+  expect whole_breach(loosest, posts, owed, [two, flushed, flushed])
+    == "2 wasn't published to this subscriber"
+  expect whole_breach(loosest, posts, owed, [one, two, flushed])
+    == "it has the wrong number of flushes"
+  expect whole_breach(loosest, posts, owed, [altered, flushed, flushed])
+    == "1 isn't as it was published"
 }

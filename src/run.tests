@@ -2,10 +2,14 @@ import ./contract { Scope }
 import ./judge
 
 type Pick = a | b
-type Step = publish(publisher: Pick, topic: Pick, key: Pick?) | subscribe(Pick) | flush
+
+type Step =
+  | publish(publisher: Pick, topic: Pick, key: Pick?, payload: Text)
+  | subscribe(Pick)
+  | flush
 
 // A run, and what its input entitles each subscriber to.
-data Trial { run: Run, posts: List<Post> = [], owed: Map<Text, List<Int>> = Map() }
+data Trial { run: Run, posts: List<Post> = [], owed: Map<Text, List<Event>> = Map() }
 
 // "all" subscribes to both topics first, and a step may subscribe "a" or "b" to the topic of that
 // name. It ends with a flush.
@@ -15,17 +19,17 @@ fn play(take run: Run, steps: [Step]) -> Trial {
   for step in steps {
     match step {
       :subscribe(pick) => trial.subscribe(pick.name, [pick.name])
-      :flush => _ = trial.run.flush()
-      :publish(publisher, topic, key) => trial.publish(Post {
+      :flush => trial.flush()
+      :publish(publisher, topic, key, payload) => trial.publish(Post {
         publisher: publisher.name,
         topic: topic.name,
         key: key?.name,
-        payload: "",
+        payload,
       })
     }
   }
 
-  _ = trial.run.flush()
+  trial.flush()
   trial
 }
 
@@ -37,28 +41,39 @@ fn Trial.subscribe(edit self, name: Name, topics: [Text]) {
 
 fn Trial.publish(edit self, post: Post) {
   @posts.push(post)
-  _ = @run.publish(Frozen.of(post))
+  message = Message { id: @posts.size, post: Frozen.of(post) }
+  expect @run.publish(message.post) == message.id
   for name in ["all", post.topic[..]] {
-    if edit @owed.get(name) is some(ids) { ids.push(@posts.size) }
+    if edit @owed.get(name) is some(events) { events.push(:message(message)) }
   }
+}
+
+fn Trial.flush(edit self) {
+  earlier = @run.delivery_count()
+  released = @run.flush()
+  expect released == @run.delivery_count() - earlier
+  for name in @owed.keys() { @owed[name].push(:flushed) }
 }
 
 fn Run.all_events(self, name: Name) -> List<Event> {
   @events(Cursor { name, replay_count: @replay_count, position: 0 }, 1 << 30)
 }
 
-fn Run.ids(self, name: Name) -> List<Int> {
-  @all_events(name).filter_map(event => if event is :message(message) { message.id } else { none })
-}
+fn Run.ids(self, name: Name) -> List<Int> { judge.ids(@all_events(name)) }
+
+fn Run.delivery_count(self) -> Int { @subscribers.keys().sum(name => @ids(name).size) }
 
 // Messages that go through every mix of publisher, topic and key.
 fn mixed_posts(count: Size) -> List<Step> {
-  List.filled_by(count, i => :publish(Pick.all[i % 2], Pick.all[i / 2 % 2], Pick.all.get(i % 3)))
+  List.filled_by(
+    count,
+    i => :publish(Pick.all[i % 2], Pick.all[i / 2 % 2], Pick.all.get(i % 3), "body {i}"),
+  )
 }
 
 fn Trial.expect_legal(self, contract: Contract) {
   for name, owed in @owed {
-    expect judge.breach(contract, @posts, owed, @run.ids(name)) == none
+    expect judge.whole_breach(contract, @posts, owed, @run.all_events(name)) == none
   }
 }
 
@@ -90,7 +105,7 @@ test "the same seed and input give the same deliveries" (
 }
 
 test "subscribers get different streams, whichever of them came first" (seed: u64) {
-  posts = List.filled(30, Step.publish(:a, :a, none))
+  posts = List.filled(30, Step.publish(:a, :a, none, ""))
   first = play(Run(loosest, seed), [Step.subscribe(:a)] + posts).run
   expect first.ids("all") != first.ids("a")
 
@@ -138,7 +153,7 @@ fn Trial.expect_true_report(self) {
   for name, owed in @owed {
     taken = @run.whole_report().filter(entry => entry.subscriber == name and not entry.is_off)
     ids = @run.ids(name)
-    for id in owed {
+    for id in judge.ids(owed) {
       oddities = taken.filter(entry => entry.message_id == id).map(entry => entry.oddity)
       is_dropped = oddities.any(each => each.kind is :drop)
       deliveries = if is_dropped { 0 } else { 1 + oddities.sum(each => each.copies) }
@@ -167,7 +182,7 @@ test "with every liberty off, each message comes once and in order" (
 
   // No flush follows this one, so it has to come at once.
   trial.publish(Post { publisher: "a", topic: "a", key: none, payload: "" })
-  for name, owed in trial.owed { expect trial.run.ids(name) == owed }
+  for name, owed in trial.owed { expect trial.run.all_events(name) == owed }
 }
 
 // The ids of the liberties whose positions are set in `bits`, which repeats.
