@@ -10,6 +10,10 @@ fn are_in_scope(scope: Scope, a: Post, b: Post) -> Bool {
   not scope.fields.has(:key) or (b.key is not none and a.key == b.key)
 }
 
+pub fn are_ordered(contract: Contract, a: Post, b: Post) -> Bool {
+  contract.order.any(scope => are_in_scope(scope, a, b))
+}
+
 // Returns the first rule that a flushed stream of ids breaks. `owed` is what was published to it.
 pub fn breach(contract: Contract, posts: [Post], owed: [Int], stream: [Int]) -> Text? {
   for at, id in stream {
@@ -18,7 +22,7 @@ pub fn breach(contract: Contract, posts: [Post], owed: [Int], stream: [Int]) -> 
     if is_copy and contract.duplicates is :forbidden { return "{id} came twice" }
     if is_copy and contract.duplicates is :unordered { continue }
     for ahead in stream[..at] {
-      is_ordered = contract.order.any(scope => are_in_scope(scope, posts[ahead - 1], posts[id - 1]))
+      is_ordered = are_ordered(contract, posts[ahead - 1], posts[id - 1])
       if ahead > id and is_ordered { return "{ahead} overtook {id}" }
     }
   }

@@ -1,5 +1,7 @@
 import ./contract { Scope }
 import ./judge
+import ./oddity { Kind }
+import ./timetable
 
 type Pick = a | b
 
@@ -9,7 +11,12 @@ type Step =
   | flush
 
 // A run, and what its input entitles each subscriber to.
-data Trial { run: Run, posts: List<Post> = [], owed: Map<Text, List<Event>> = Map() }
+data Trial {
+  run: Run,
+  posts: List<Post> = [],
+  owed: Map<Text, List<Event>> = Map(),
+  sizes: Map<Text, List<Int>> = Map(),  // each stream's size at first, and after each of those
+}
 
 // "all" subscribes to both topics first, and a step may subscribe "a" or "b" to the topic of that
 // name. It ends with a flush.
@@ -37,6 +44,7 @@ fn Trial.subscribe(edit self, name: Name, topics: [Text]) {
   if @owed.has(name) { return }
   _ = @run.subscribe(name, Set.of(topics))
   @owed[name] = []
+  @sizes[name] = [0]
 }
 
 fn Trial.publish(edit self, post: Post) {
@@ -44,7 +52,7 @@ fn Trial.publish(edit self, post: Post) {
   message = Message { id: @posts.size, post: Frozen.of(post) }
   expect @run.publish(message.post) == message.id
   for name in ["all", post.topic[..]] {
-    if edit @owed.get(name) is some(events) { events.push(:message(message)) }
+    if @owed.has(name) { @owe(name, :message(message)) }
   }
 }
 
@@ -52,7 +60,18 @@ fn Trial.flush(edit self) {
   earlier = @run.delivery_count()
   released = @run.flush()
   expect released == @run.delivery_count() - earlier
-  for name in @owed.keys() { @owed[name].push(:flushed) }
+  for name in @owed.keys() { @owe(name, :flushed) }
+}
+
+fn Trial.owe(edit self, name: Name, event: Event) {
+  @owed[name].push(event)
+  @sizes[name].push(@run.subscribers.at(name).events.size())
+}
+
+// The ids that each publish or flush released to a subscriber, sorted.
+fn Trial.batches(self, name: Name) -> List<List<Int>> {
+  (events, sizes) = (@run.all_events(name), @sizes[name])
+  List.filled_by(sizes.size - 1, at => judge.ids(events[sizes[at]..sizes[at + 1]]).sorted())
 }
 
 fn Run.all_events(self, name: Name) -> List<Event> {
@@ -148,10 +167,12 @@ test "each legal stream of three messages in up to four deliveries comes from so
 
 fn Run.whole_report(self) -> List<Liberty> { @report(0, @liberty_count()) }
 
-// Works out from the report alone how often each message comes, and which may be overtaken.
+// Works out from the report alone when and how often each message comes, and which may be
+// overtaken.
 fn Trial.expect_true_report(self) {
   for name, owed in @owed {
     taken = @run.whole_report().filter(entry => entry.subscriber == name and not entry.is_off)
+    expect @batches(name) == timetable.of(@run.contract.value, owed, taken)
     ids = @run.ids(name)
     for id in judge.ids(owed) {
       oddities = taken.filter(entry => entry.message_id == id).map(entry => entry.oddity)
@@ -160,6 +181,12 @@ fn Trial.expect_true_report(self) {
       expect ids.count(each => each == id) == deliveries
       if ids.find(id) is some(at) and ids[..at].any(ahead => ahead > id) {
         expect taken.any(entry => entry.message_id <= id and entry.oddity.wait > 0)
+      }
+
+      // Nothing comes between a message and its repeats.
+      if ids.find(id) is some(at)
+          and oddities.first_where(each => each.kind is :repeat) is some(repeat) {
+        expect ids[at..=at + repeat.copies].all(each => each == id)
       }
     }
   }
@@ -171,6 +198,23 @@ test "the report explains each stream" (contract: Contract, seed: u64, steps: Li
   expect Set.of(trial.run.whole_report().map(entry => entry.id())).size == trial.run.liberty_count()
 }
 
+test "the report explains a stream in which long waits run out" {
+  contract = Contract {
+    order: each([], [Scope { fields: [:topic, :key] }]),
+    duplicates: each(:ordered, :unordered),
+  }
+
+  trial = play(Run(contract, 4), mixed_posts(1500))
+  trial.expect_true_report()
+
+  // Long waits are rare, and this seed was picked for having some.
+  for kind in [Kind.stall, :ghost] {
+    expect trial.run.whole_report().any(entry => {
+      entry.oddity.kind == kind and 250 < entry.oddity.wait < 1500 - entry.message_id
+    })
+  }
+}
+
 fn pattern(text: Str) -> Pattern { Pattern.read(text) else panic("not a pattern") }
 
 test "with every liberty off, each message comes once and in order" (
@@ -179,6 +223,7 @@ test "with every liberty off, each message comes once and in order" (
   steps: List<Step>,
 ) {
   var trial = play(Run(contract, seed, [pattern("*:*:*")]), steps)
+  trial.expect_true_report()
 
   // No flush follows this one, so it has to come at once.
   trial.publish(Post { publisher: "a", topic: "a", key: none, payload: "" })
