@@ -1,6 +1,12 @@
 // These tests run the real main on a simulated network and clock.
 import tasks
 import server/scenarios { checkpoint, close, send_sigterm, wait, write_bytes }
+import ./judge
+import ./liberty { Liberty }
+import ./message { Message, Name, Post }
+import ./oddity { Kind, Oddity }
+import ./run { Event }
+import ./timetable
 
 fn with_server(flags: Str, scenario: fn()) {
   scenarios.run(main, settings: "--listen 127.0.0.1:8090 {flags}".words().list(), scenario)
@@ -208,5 +214,118 @@ test "a shutdown doesn't wait for an idle client" with scenarios {
     expect since.exit_codes() == [0]
     elapsed_ms = checkpoint().at - since.at
     expect elapsed_ms < 1000
+  })
+}
+
+type Pick = a | b
+
+table Guest | topics: [Str] {
+  ann       | ["a", "b"]
+  bob       | ["a"]
+  cy        | ["b", "c"]
+}
+
+table Body | text: Str {
+  empty    | ""
+  spaced   | " two  words "
+  foreign  | "thé 茶"
+  tricky   | "flushed"
+}
+
+type Step = publish(publisher: Pick, topic: Pick, key: Pick?, body: Body) | join(Guest) | flush
+type Steps = List<Step> where it.size <= 40
+
+// What a subscriber is owed, and what came on its connection after each of those commands.
+data Inbox { owed: List<Event> = [], batches: List<List<Event>> = [] }
+
+// These two read the broker's lines as README.md gives them, without any of its code.
+fn read_event(line: Str) -> Event? {
+  if line == "flushed" { return :flushed }
+  fields = line.split(' ').list()
+  ["message", id, publisher, topic, key, ..] = fields else return none
+  post = Post {
+    publisher,
+    topic,
+    key: if key == "-" { none } else { key },
+    payload: fields[5..].join(" "),
+  }
+
+  :message(Message { id: try id.to_int(), post: Frozen.of(post) })
+}
+
+fn read_liberty(line: Str) -> Liberty? {
+  words = line.words().list()
+  ["taken", id, ..] = words else return none
+  parts = id.split(':').list()
+  [subscriber, message_id, kind] = parts else return none
+  wait_text = words.filter_map(word => word.strip_prefix("wait=")).first() else "0"
+  copies_text = words.filter_map(word => word.strip_prefix("copies=")).first() else "0"
+  Liberty {
+    subscriber,
+    message_id: try message_id.to_int(),
+    oddity: Oddity {
+      kind: try Kind.from_name(kind),
+      wait: try wait_text.to_int(),
+      copies: try copies_text.to_int(),
+    },
+  }
+}
+
+fn Inbox.collect(edit self, guest: Guest, owed: Event) {
+  @owed.push(owed)
+  lines = receive(guest.name).lines()
+  @batches.push(lines.map(line => read_event(line) else panic("not an event")))
+}
+
+test "what comes on each socket obeys the contract, and comes when the report says" (
+  scopes: List<Scope>,
+  duplicates: Duplicates,
+  losses: Losses,
+  seed: u64,
+  steps: Steps,
+) with scenarios {
+  order = scopes.filter(scope => not scope.fields.is_empty())  // An empty one can't be written.
+  contract = Contract { order, duplicates, losses }
+  flags = order.map(scope => "--order {scope.fields.map(field => field.name).join("+")} ").join("")
+  with_server("{flags}--duplicates {duplicates.name} --losses {losses.name} --seed {seed}", () => {
+    var posts = List<Post>(), inboxes = Map<Guest, Inbox>()
+    for step in [Step.join(:ann)] + steps + [Step.flush] {
+      match step {
+        :join(guest) => if not inboxes.has(guest) {
+          expect send(guest.name, "subscribe {guest.name} {guest.topics.join(" ")}\n") == "ok\n"
+          inboxes[guest] = Inbox {}
+        }
+        :flush => {
+          expect send("shop", "flush\n").starts_with("ok ")
+          for guest in inboxes.keys() { inboxes[guest].collect(guest, :flushed) }
+        }
+        :publish(publisher, topic, key, body) => {
+          post = Post {
+            publisher: publisher.name,
+            topic: topic.name,
+            key: key?.name,
+            payload: body.text,
+          }
+
+          posts.push(post)
+          command = "publish {publisher.name} {topic.name} {key?.name else "-"} {body.text}\n"
+          expect send("shop", command) == "ok {posts.size}\n"
+          event = Event.message(Message { id: posts.size, post: Frozen.of(post) })
+          for guest in inboxes.keys() {
+            if guest.topics.has(topic.name) { inboxes[guest].collect(guest, event) }
+          }
+        }
+      }
+    }
+
+    report = send("shop", "report\n").lines()
+    entries = report[1..report.size - 1].map(line => read_liberty(line) else panic("not a liberty"))
+    for guest, inbox in inboxes {
+      stream = inbox.batches.flat_map(batch => batch)
+      expect judge.whole_breach(contract, posts, inbox.owed, stream) == none
+      taken = entries.filter(entry => entry.subscriber == guest.name)
+      expect inbox.batches.map(batch => judge.ids(batch).sorted())
+        == timetable.of(contract, inbox.owed, taken)
+    }
   })
 }
