@@ -41,7 +41,16 @@ table Treatment  | weight: Int | kinds: [Kind] {
   dropped        | 100         | [:drop]
 }
 
+// Nothing is lost or sent again unless the contract allows it.
+pub spec fn is_legal(oddity: Oddity, contract: Contract) -> Bool {
+  (oddity.kind is not :drop or contract.losses is :allowed)
+    and (oddity.copies == 0 or contract.duplicates is not :forbidden)
+}
+
 pub fn to_plan(oddities: [Oddity]) -> Plan {
+  claim result.is_lost == any oddity in oddities { oddity.kind is :drop }
+  claim result.copies.is_empty() or any oddity in oddities { oddity.copies > 0 }
+
   var plan = Plan {}
   for oddity in oddities {
     match oddity.kind {
@@ -83,11 +92,15 @@ pub fn Chooser.new(seed: u64, subscriber: Name) -> Chooser {
 
 // Returns the oddities for the subscriber's next message.
 pub fn Chooser.choose(edit self, contract: Contract, edit deal: Deal) -> List<Oddity> uses nothing {
+  claim every oddity in result { is_legal(oddity, contract) }
+
   allowed = Treatment.all.filter(each => each.kinds.all(kind => kind.is_allowed(contract)))
 
   // Subscribers that have been treated alike so far part ways here, if they can.
   distinct = allowed.filter(each => not deal.given.has((@history, each)))
   treatment = @draw(if distinct.is_empty() { allowed } else { distinct })
+  prove allowed.has(treatment)
+  prove every kind in treatment.kinds { kind.is_allowed(contract) }
   deal.given.add((@history, treatment))
   @history = @history *% 31 +% u64(Int(treatment))
   @untried.retain(each => each != treatment)
@@ -103,6 +116,8 @@ fn Chooser.weight(self, treatment: Treatment) -> Int {
 }
 
 fn Chooser.draw(edit self, treatments: [Treatment]) -> Treatment {
+  claim treatments.has(result)
+
   var ticket = @rng.below(treatments.sum(treatment => @weight(treatment)))
   for treatment in treatments {
     ticket -= @weight(treatment)
@@ -126,6 +141,8 @@ fn Chooser.draw_wait(edit self, length: Length) -> Wait {
 
 // A duplicate is usually one copy, but any number can come up.
 fn Chooser.draw_copies(edit self, kind: Kind) -> Size {
+  claim (result > 0) == kind.is_duplicate
+
   if not kind.is_duplicate { return 0 }
   var copies: Size = 1
   while @rng.below(5) == 0 { copies += 1 }

@@ -58,6 +58,9 @@ pub type Run {
   // Each topic's subscribers. They're sorted, so it doesn't matter which of them connected first.
   audiences: Table<Text, List<Name>> = Table(),
 }
+  claim every name: Text {
+    if @subscribers.get(name) is some(subscriber) { subscriber.stream.contract == @contract }
+  }
 
 pub fn Run.new(
   contract: Contract,

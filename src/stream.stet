@@ -31,7 +31,7 @@ data Delivery {
 }
 
 pub type Stream {
-  contract: Frozen<Contract>,
+  pub readonly contract: Frozen<Contract>,
   next_offer: Int = 0,
   last_id: Int = 0,
   held: List<Delivery> = [],  // in the order that they'll go out
@@ -51,6 +51,7 @@ pub fn Stream.new(contract: Frozen<Contract>) -> Stream { Stream { contract } }
 // Takes the subscriber's next message, and returns the deliveries that are now due.
 pub fn Stream.offer(edit self, message: Message, plan: Plan) -> List<Message> {
   require plan.is_legal(@contract.value), message.id > @last_id
+  proved require plan.is_legal(@contract.value)
   claim @contract == old @contract
   claim @offered == old @offered + [message]
   claim messages(@sent) == messages(old @sent) + result
