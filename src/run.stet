@@ -1,11 +1,14 @@
 // One run of the broker: all that it has been told, and all that it has done about it.
+part run_rules
+
 import shared_state { Queue, Table, Visitor }
 import ./contract { Contract }
+import ./journal { Journal }
 import ./liberty { Liberty, Pattern }
 import ./message { Message, Name, Post }
 import ./oddity { Chooser, Deal, Oddity }
 import ./quota { Quota }
-import ./stream { Stream }
+import ./stream { Plan, Stream }
 
 // What a subscriber is sent.
 pub type Event = message(Message) | flushed
@@ -31,14 +34,36 @@ type Subscriber {
   topics: Frozen<Set<Text>>,
   chooser: Chooser,
   stream: Stream,
-  events: Queue<Event> = Queue(),
+  events: Journal<Event> = Journal(),
   is_claimed: Bool = false,  // After a replay, this is false until its client subscribes again.
 }
+  // Its client can read just what the stream has released.
+  claim messages_in(@events.items) == @stream.released()
 
 fn Subscriber.visit_tables(edit self, edit visitor: Visitor) { @events.visit(edit visitor) }
 
-fn Subscriber.deliver(edit self, messages: [Message]) {
-  for message in messages { @events.push_back(:message(message)) }
+fn Subscriber.offer(edit self, message: Message, plan: Plan) {
+  proved require plan.is_legal(@stream.contract.value)
+  claim @stream.contract == old @stream.contract
+
+  deliver(edit @events, @stream.offer(message, plan))
+}
+
+// Returns how many deliveries it released.
+fn Subscriber.flush(edit self) -> Size {
+  claim @stream.contract == old @stream.contract
+
+  released = @stream.flush()
+  deliver(edit @events, released)
+  @events.push(:flushed)
+  released.size
+}
+
+fn deliver(edit events: Journal<Event>, messages: [Message]) {
+  claim events.items == old events.items + events_of(messages)
+  claim messages_in(events.items) == messages_in(old events.items) + messages
+
+  for message in messages { events.push(:message(message)) }
 }
 
 pub type Run {
@@ -53,7 +78,7 @@ pub type Run {
   inputs: Queue<Input> = Queue(),
   message_count: Int = 0,
   subscribers: Table<Text, Subscriber> = Table(),
-  liberties: Queue<Liberty> = Queue(),
+  liberties: Journal<Liberty> = Journal(),
 
   // Each topic's subscribers. They're sorted, so it doesn't matter which of them connected first.
   audiences: Table<Text, List<Name>> = Table(),
@@ -148,11 +173,10 @@ fn Run.offer(edit self, name: Name, message: Message, edit deal: Deal) {
     var entry = Liberty { subscriber: name, message_id: message.id, oddity: chosen }
     entry.is_off = entry.matching_patterns().any(pattern => @off.value.has(pattern))
     if not entry.is_off { taken.push(chosen) }
-    @liberties.push_back(entry)
+    @liberties.push(entry)
   }
 
-  released = subscriber.stream.offer(message, oddity.to_plan(taken))
-  subscriber.deliver(released)
+  subscriber.offer(message, oddity.to_plan(taken))
 }
 
 // Releases everything that's held, and returns how many deliveries that was.
@@ -165,14 +189,7 @@ pub fn Run.flush(edit self) -> Int fails Refusal uses nothing {
   @is_flushed = true
 
   var count = 0
-  for name in @subscribers.keys() {
-    edit subscriber = @subscribers.at_to_edit(name)
-    released = subscriber.stream.flush()
-    count += released.size
-    subscriber.deliver(released)
-    subscriber.events.push_back(:flushed)
-  }
-
+  for name in @subscribers.keys() { count += @subscribers.at_to_edit(name).flush() }
   count
 }
 
@@ -212,17 +229,18 @@ pub fn Run.has_news(self, cursor: Cursor) -> Bool {
 
 // Returns at most `count` of the events that follow the cursor.
 pub fn Run.events(self, cursor: Cursor, count: Int) -> List<Event> fails Refusal {
+  claim fails == (cursor.replay_count != @replay_count)
+  claim if succeeds and @subscribers.get(cursor.name) is some(subscriber) {
+    if 0 <= cursor.position <= subscriber.events.items.size and count >= 0 {
+      result == subscriber.events.items[cursor.position..].first_items(count)
+    }
+  }
+
   if cursor.replay_count != @replay_count { fail Refusal.replayed }
-  page(@subscribers.at(cursor.name).events, cursor.position, count)
+  @subscribers.at(cursor.name).events.page(cursor.position, count)
 }
 
 pub fn Run.liberty_count(self) -> Int { @liberties.size() }
 
 // Returns at most `count` of the report's entries, leaving out the first `from`.
-pub fn Run.report(self, from: Int, count: Int) -> List<Liberty> { page(@liberties, from, count) }
-
-fn page<T: Copy + Owned>(queue: Queue<T>, from: Int, count: Int) -> List<T> {
-  var items = List<T>()
-  for at in from..from + count { items.push(queue.get(at) else break) }
-  items
-}
+pub fn Run.report(self, from: Int, count: Int) -> List<Liberty> { @liberties.page(from, count) }

@@ -54,7 +54,7 @@ pub fn Stream.offer(edit self, message: Message, plan: Plan) -> List<Message> {
   proved require plan.is_legal(@contract.value)
   claim @contract == old @contract
   claim @offered == old @offered + [message]
-  claim messages(@sent) == messages(old @sent) + result
+  claim @released() == (old self).released() + result
 
   // It takes no liberty that wasn't planned.
   claim if (old @held).is_empty() and plan == Plan {} { result == [message] and @held.is_empty() }
@@ -75,10 +75,10 @@ pub fn Stream.offer(edit self, message: Message, plan: Plan) -> List<Message> {
 // Returns every delivery that was still held.
 pub fn Stream.flush(edit self) -> List<Message> {
   claim @contract == old @contract and @offered == old @offered
-  claim messages(@sent) == messages(old @sent) + result
+  claim @released() == (old self).released() + result
   claim result == messages(old @held) and @held.is_empty()
   claim if @contract.losses is :forbidden {
-    every message in @offered { messages(@sent).has(message) }
+    every message in @offered { @released().has(message) }
   }
 
   @release(@held.size)

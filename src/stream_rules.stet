@@ -1,10 +1,13 @@
 // What it means for a stream to obey its contract, and why every Stream does.
 part of stream
 
-// This holds at every moment, for any plans. `got` is all that `offer` and `flush` have returned.
+// All that `offer` and `flush` have returned.
+pub spec fn Stream.released(self) -> [Message] { messages(@sent) }
+
+// This holds at every moment, for any plans.
 pub proof fn obeys_its_contract(stream: Stream) {
   spec contract = stream.contract.value
-  spec got = messages(stream.sent)
+  spec got = stream.released()
 
   // Nothing is made up or altered.
   claim every message in got { stream.offered.has(message) }
