@@ -2,7 +2,7 @@
 part run_rules
 
 import shared_state { Queue, Table, Visitor }
-import ./contract { Contract }
+import ./contract { Contract, promises_order }
 import ./journal { Journal }
 import ./liberty { Liberty, Pattern }
 import ./message { Message, Name, Post }
@@ -32,6 +32,7 @@ pub data Cursor { name: Name, replay_count: Int, position: Int }
 // changes nobody's deliveries.
 type Subscriber {
   topics: Frozen<Set<Text>>,
+  missed: ProofOnly<Int>,  // how many messages were published before it subscribed
   chooser: Chooser,
   stream: Stream,
   events: Journal<Event> = Journal(),
@@ -43,15 +44,16 @@ type Subscriber {
 fn Subscriber.visit_tables(edit self, edit visitor: Visitor) { @events.visit(edit visitor) }
 
 fn Subscriber.offer(edit self, message: Message, plan: Plan) {
-  proved require plan.is_legal(@stream.contract.value)
-  claim @stream.contract == old @stream.contract
+  proved require plan.is_legal(@stream.contract.value), message.id > @stream.last_id
+  claim is_offered(old self, self, message)
 
   deliver(edit @events, @stream.offer(message, plan))
 }
 
 // Returns how many deliveries it released.
 fn Subscriber.flush(edit self) -> Size {
-  claim @stream.contract == old @stream.contract
+  claim has_same_terms(old self, self) and (old @events.items).is_prefix_of(@events.items)
+  claim @stream.offered == old @stream.offered and @stream.last_id == old @stream.last_id
 
   released = @stream.flush()
   deliver(edit @events, released)
@@ -77,15 +79,23 @@ pub type Run {
   is_flushed: Bool = true,  // whether nothing has been published since the last flush
   inputs: Queue<Input> = Queue(),
   message_count: Int = 0,
+  published: ProofOnly<List<Message>> = proof_only([]),
   subscribers: Table<Text, Subscriber> = Table(),
   liberties: Journal<Liberty> = Journal(),
 
   // Each topic's subscribers. They're sorted, so it doesn't matter which of them connected first.
   audiences: Table<Text, List<Name>> = Table(),
 }
+  claim @published.size == @message_count
+    and every at, message in @published { message.id == at + 1 }
+  claim are_audiences_of(@audiences, @subscribers)
   claim every name: Text {
-    if @subscribers.get(name) is some(subscriber) { subscriber.stream.contract == @contract }
+    if @subscribers.get(name) is some(subscriber) {
+      is_up_to_date(subscriber, @contract.value, @published)
+    }
   }
+  claim every method { @contract == old @contract }
+  claim every method except [replay] { carries_on(old self, self) }
 
 pub fn Run.new(
   contract: Contract,
@@ -108,6 +118,18 @@ pub fn Run.visit_tables(edit self, edit visitor: Visitor) {
   @inputs.visit(edit visitor)
   @liberties.visit(edit visitor)
   @audiences.visit(edit visitor)
+  prove every topic: Text {
+    identical(@audiences.get(topic), (old @audiences).get(topic))
+  }
+
+  prove every name: Text {
+    match (old @subscribers).get(name) {
+      some(was) => @subscribers.get(name) is some(now)
+        and has_same_terms(was, now)
+        and identical(now.stream, was.stream)
+      none => not @subscribers.has(name)
+    }
+  }
 }
 
 fn Run.spend(edit self, need: Quota) {
@@ -119,6 +141,14 @@ fn Run.spend(edit self, need: Quota) {
 // since a client that reconnected would otherwise get its messages twice.
 pub fn Run.subscribe(edit self, name: Name, topics: Set<Text>) -> Cursor fails Refusal
     uses nothing {
+  claim if succeeds {
+    result.name == name
+      and result.position == 0
+      and @subscribers.get(name) is some(subscriber)
+      and subscriber.topics.value == topics
+      and ((old @subscribers).has(name) or subscriber.missed == @published.size)
+  }
+
   if not @subscribers.has(name) { @add_subscriber(name, Frozen.of(topics)) }
   edit subscriber = @subscribers.at_to_edit(name)
   if subscriber.is_claimed { fail Refusal.name_taken }
@@ -138,45 +168,105 @@ pub fn Run.resume(self, name: Name, position: Size) -> Cursor fails Refusal {
 }
 
 fn Run.add_subscriber(edit self, name: Name, topics: Frozen<Set<Text>>) {
+  require not @subscribers.has(name)
+  claim if succeeds {
+    @subscribers.get(name) is some(added) and added.missed == @published.size
+  }
+
   bytes = name.size + topics.value.keys().sum(topic => topic.size)
   @spend(Quota { subscribers: 1, steps: 1 + topics.value.size, bytes })
   @inputs.push_back(:subscribe(name, topics))
   @subscribers.put(name, Subscriber {
     topics,
+    missed: proof_only(@message_count),
     chooser: Chooser(@seed, name),
     stream: Stream(@contract),
   })
 
   for topic in topics.value {
-    edit audience = @audiences.get_or_insert(topic, [])
-    audience.insert(audience.partition_point(other => other < name), name)
+    invariant every other: Text, member: Text {
+      times_listed(@audiences, other, member)
+        == times_listed(old @audiences, other, member)
+          + if member == name and topics.value.has(other) and not _rest.has(other) { 1 } else { 0 }
+    }
+
+    join(edit @audiences, topic, name)
   }
+}
+
+fn join(edit audiences: Table<Text, List<Name>>, topic: Text, name: Name) {
+  claim every other: Text, member: Text {
+    times_listed(audiences, other, member)
+      == times_listed(old audiences, other, member)
+        + if member == name and other == topic { 1 } else { 0 }
+  }
+
+  edit audience = audiences.get_or_insert(topic, [])
+  audience.insert(audience.partition_point(other => other < name), name)
 }
 
 // Returns the new message's id.
 pub fn Run.publish(edit self, post: Frozen<Post>) -> Int fails Refusal uses nothing {
+  claim if succeeds {
+    @published == old @published + [Message { id: result, post }]
+  }
+
   audience = copy (@audiences.get(post.topic) else [])
   @spend(Quota { steps: 1 + audience.size, bytes: post.value.size() })
   @inputs.push_back(:publish(post))
   @is_flushed = false
   @message_count += 1
   message = Message { id: @message_count, post }
-  var deal = Deal()
-  for name in audience { @offer(name, message, edit deal) }
+  @published = proof_only(@published + [message])
+  offer_to_all(edit @subscribers, edit @liberties, audience, message, @off.value)
   message.id
 }
 
-fn Run.offer(edit self, name: Name, message: Message, edit deal: Deal) {
-  edit subscriber = @subscribers.at_to_edit(name)
-  var taken = List<Oddity>()
-  for chosen in subscriber.chooser.choose(@contract.value, edit deal) {
-    var entry = Liberty { subscriber: name, message_id: message.id, oddity: chosen }
-    entry.is_off = entry.matching_patterns().any(pattern => @off.value.has(pattern))
-    if not entry.is_off { taken.push(chosen) }
-    @liberties.push(entry)
+// Offers a message to each of its audience, and reports the liberties that are chosen.
+fn offer_to_all(
+  edit subscribers: Table<Text, Subscriber>,
+  edit liberties: Journal<Liberty>,
+  audience: [Name],
+  message: Message,
+  off: Set<Pattern>,
+) {
+  proved require every name: Text { audience.count(each => each == name) <= 1 }
+  proved require every name in audience {
+    subscribers.get(name) is some(subscriber) and subscriber.stream.last_id < message.id
   }
 
-  subscriber.offer(message, oddity.to_plan(taken))
+  claim are_offered(old subscribers, subscribers, audience, message)
+
+  var deal = Deal()
+  for done, name in audience {
+    invariant are_offered(old subscribers, subscribers, audience[..done], message)
+
+    edit subscriber = subscribers.at_to_edit(name)
+    chosen = subscriber.chooser.choose(subscriber.stream.contract.value, edit deal)
+    taken = record(edit liberties, name, message.id, chosen, off)
+    subscriber.offer(message, oddity.to_plan(taken))
+  }
+}
+
+// Adds the chosen oddities to the report, and returns those that aren't switched off.
+fn record(
+  edit liberties: Journal<Liberty>,
+  name: Name,
+  message_id: Int,
+  chosen: [Oddity],
+  off: Set<Pattern>,
+) -> List<Oddity> {
+  claim every each in result { chosen.has(each) }
+
+  var taken = List<Oddity>()
+  for each in chosen {
+    var entry = Liberty { subscriber: name, message_id, oddity: each }
+    entry.is_off = entry.matching_patterns().any(pattern => off.has(pattern))
+    if not entry.is_off { taken.push(each) }
+    liberties.push(entry)
+  }
+
+  taken
 }
 
 // Releases everything that's held, and returns how many deliveries that was.

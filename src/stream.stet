@@ -33,9 +33,9 @@ data Delivery {
 pub type Stream {
   pub readonly contract: Frozen<Contract>,
   next_offer: Int = 0,
-  last_id: Int = 0,
+  pub readonly last_id: Int = 0,
   held: List<Delivery> = [],  // in the order that they'll go out
-  offered: ProofOnly<List<Message>> = proof_only([]),
+  pub readonly offered: ProofOnly<List<Message>> = proof_only([]),
   sent: ProofOnly<List<Delivery>> = proof_only([]),
 }
   claim keeps_order(@contract.value, @sent + @held)
@@ -51,8 +51,8 @@ pub fn Stream.new(contract: Frozen<Contract>) -> Stream { Stream { contract } }
 // Takes the subscriber's next message, and returns the deliveries that are now due.
 pub fn Stream.offer(edit self, message: Message, plan: Plan) -> List<Message> {
   require plan.is_legal(@contract.value), message.id > @last_id
-  proved require plan.is_legal(@contract.value)
-  claim @contract == old @contract
+  proved require plan.is_legal(@contract.value), message.id > @last_id
+  claim @contract == old @contract and @last_id == message.id
   claim @offered == old @offered + [message]
   claim @released() == (old self).released() + result
 
@@ -74,7 +74,7 @@ pub fn Stream.offer(edit self, message: Message, plan: Plan) -> List<Message> {
 
 // Returns every delivery that was still held.
 pub fn Stream.flush(edit self) -> List<Message> {
-  claim @contract == old @contract and @offered == old @offered
+  claim @contract == old @contract and @last_id == old @last_id and @offered == old @offered
   claim @released() == (old self).released() + result
   claim result == messages(old @held) and @held.is_empty()
   claim if @contract.losses is :forbidden {
