@@ -52,8 +52,7 @@ fn Subscriber.offer(edit self, message: Message, plan: Plan) {
 
 // Returns how many deliveries it released.
 fn Subscriber.flush(edit self) -> Size {
-  claim has_same_terms(old self, self) and (old @events.items).is_prefix_of(@events.items)
-  claim @stream.offered == old @stream.offered and @stream.last_id == old @stream.last_id
+  claim is_released(old self, self)
 
   released = @stream.flush()
   deliver(edit @events, released)
@@ -94,6 +93,7 @@ pub type Run {
       is_up_to_date(subscriber, @contract.value, @published)
     }
   }
+  claim if @is_flushed { holds_nothing(@subscribers) }
   claim every method { @contract == old @contract }
   claim every method except [replay] { carries_on(old self, self) }
 
@@ -271,15 +271,50 @@ fn record(
 
 // Releases everything that's held, and returns how many deliveries that was.
 pub fn Run.flush(edit self) -> Int fails Refusal uses nothing {
+  // Every subscriber is sent all that was held for it, and then `flushed`.
+  claim if succeeds {
+    every name: Text {
+      if (old @subscribers).get(name) is some(was) {
+        @subscribers.get(name) is some(now) and is_released(was, now)
+      }
+    }
+  }
+
+  // Nothing is held afterward, even if it's refused.
+  claim holds_nothing(@subscribers) and @published == old @published
+
   // A flush that may have something to release is let through even if the run is full.
   need = Quota { steps: 1 + @subscribers.size() }
   if @is_flushed and not @room.covers(need) { fail Refusal.full }
   @room.spend(need)
   @inputs.push_back(:flush)
   @is_flushed = true
+  flush_all(edit @subscribers)
+}
+
+fn flush_all(edit subscribers: Table<Text, Subscriber>) -> Int {
+  claim every name: Text {
+    match (old subscribers).get(name) {
+      some(was) => subscribers.get(name) is some(now) and is_released(was, now)
+      none => not subscribers.has(name)
+    }
+  }
 
   var count = 0
-  for name in @subscribers.keys() { count += @subscribers.at_to_edit(name).flush() }
+  names = subscribers.keys()
+  prove every name: Text { names.has(name) == subscribers.has(name) }
+  prove every j in 0..names.size {
+    every i in 0..j { names[i] != names[j] }
+  }
+
+  for done, name in names {
+    invariant are_released(old subscribers, subscribers, names[..done])
+
+    prove not names[..done].has(name)
+    prove identical(subscribers.get(name), (old subscribers).get(name))
+    count += subscribers.at_to_edit(name).flush()
+  }
+
   count
 }
 

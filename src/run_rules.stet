@@ -16,6 +16,15 @@ pub proof fn every_stream_obeys_the_contract(run: Run, name: Text) {
       and message.id > subscriber.missed
   }
 
+  // Once nothing is held, as after a flush, I have all of that, unless losses are allowed.
+  claim if run.contract.losses is :forbidden and holds_nothing(run.subscribers) {
+    every message in run.published {
+      if subscriber.topics.value.has(message.post.topic) and message.id > subscriber.missed {
+        got.has(message)
+      }
+    }
+  }
+
   // Nothing comes twice, unless that's allowed.
   claim if run.contract.duplicates is :forbidden {
     every j in 0..got.size {
@@ -117,6 +126,37 @@ spec fn are_offered(
       was.get(name) is some(before)
         and now.get(name) is some(after)
         and is_offered(before, after, message)
+    } else {
+      identical(now.get(name), was.get(name))
+    }
+  }
+}
+
+spec fn holds_nothing(subscribers: Table<Text, Subscriber>) -> Bool {
+  every name: Text {
+    if subscribers.get(name) is some(subscriber) { subscriber.stream.holding().is_empty() }
+  }
+}
+
+// The subscriber has been sent all that was held for it, and then `flushed`.
+spec fn is_released(was: Subscriber, now: Subscriber) -> Bool {
+  opaque
+  has_same_terms(was, now)
+    and now.events.items == was.events.items + events_of(was.stream.holding()) + [Event.flushed]
+    and now.stream.holding().is_empty()
+    and now.stream.offered == was.stream.offered
+    and now.stream.last_id == was.stream.last_id
+}
+
+// Those in `names` have been flushed, and nobody else has changed.
+spec fn are_released(
+  was: Table<Text, Subscriber>,
+  now: Table<Text, Subscriber>,
+  names: [Text],
+) -> Bool {
+  every name: Text {
+    if names.has(name) {
+      was.get(name) is some(before) and now.get(name) is some(after) and is_released(before, after)
     } else {
       identical(now.get(name), was.get(name))
     }

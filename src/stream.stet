@@ -76,7 +76,7 @@ pub fn Stream.offer(edit self, message: Message, plan: Plan) -> List<Message> {
 pub fn Stream.flush(edit self) -> List<Message> {
   claim @contract == old @contract and @last_id == old @last_id and @offered == old @offered
   claim @released() == (old self).released() + result
-  claim result == messages(old @held) and @held.is_empty()
+  claim result == (old self).holding() and @holding().is_empty()
   claim if @contract.losses is :forbidden {
     every message in @offered { @released().has(message) }
   }

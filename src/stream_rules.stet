@@ -4,6 +4,9 @@ part of stream
 // All that `offer` and `flush` have returned.
 pub spec fn Stream.released(self) -> [Message] { messages(@sent) }
 
+// All that they have yet to return.
+pub spec fn Stream.holding(self) -> [Message] { messages(@held) }
+
 // This holds at every moment, for any plans.
 pub proof fn obeys_its_contract(stream: Stream) {
   spec contract = stream.contract.value
@@ -11,6 +14,11 @@ pub proof fn obeys_its_contract(stream: Stream) {
 
   // Nothing is made up or altered.
   claim every message in got { stream.offered.has(message) }
+
+  // Nothing is lost, unless that's allowed.
+  claim if contract.losses is :forbidden and stream.holding().is_empty() {
+    every message in stream.offered { got.has(message) }
+  }
 
   // Nothing comes twice, unless that's allowed.
   claim if contract.duplicates is :forbidden {
