@@ -41,8 +41,16 @@ fn parse_message_id(text: Str) -> Int? {
   if text.to_int() is some(id) and id >= 1 { id } else { none }
 }
 
+pub spec fn Pattern.matches(self, entry: Liberty) -> Bool {
+  (@subscriber is not some(name) or name == entry.subscriber)
+    and (@message_id is not some(id) or id == entry.message_id)
+    and (@kind is not some(kind) or kind == entry.oddity.kind)
+}
+
 // The eight patterns that match a liberty. Looking these up is quick however many are off.
 pub fn Liberty.matching_patterns(self) -> List<Pattern> {
+  claim every pattern: Pattern { result.has(pattern) == pattern.matches(self) }
+
   List.filled_by(8, parts => Pattern {
     subscriber: if (parts & 1) == 0 { none } else { @subscriber },
     message_id: if (parts & 2) == 0 { none } else { @message_id },

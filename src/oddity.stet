@@ -50,6 +50,7 @@ pub spec fn is_legal(oddity: Oddity, contract: Contract) -> Bool {
 pub fn to_plan(oddities: [Oddity]) -> Plan {
   claim result.is_lost == any oddity in oddities { oddity.kind is :drop }
   claim result.copies.is_empty() or any oddity in oddities { oddity.copies > 0 }
+  claim if oddities.is_empty() { result == Plan {} }
 
   var plan = Plan {}
   for oddity in oddities {

@@ -46,6 +46,7 @@ fn Subscriber.visit_tables(edit self, edit visitor: Visitor) { @events.visit(edi
 fn Subscriber.offer(edit self, message: Message, plan: Plan) {
   proved require plan.is_legal(@stream.contract.value), message.id > @stream.last_id
   claim is_offered(old self, self, message)
+  claim if is_prompt(old self) and plan == Plan {} { is_prompt(self) }
 
   deliver(edit @events, @stream.offer(message, plan))
 }
@@ -94,8 +95,10 @@ pub type Run {
     }
   }
   claim if @is_flushed { holds_nothing(@subscribers) }
+  // With every liberty off, each message comes once, at once and in order.
+  claim if @off.value.has(every_liberty) { are_prompt(@subscribers) }
   claim every method { @contract == old @contract }
-  claim every method except [replay] { carries_on(old self, self) }
+  claim every method except [replay] { carries_on(old self, self) and identical(@off, old @off) }
 
 pub fn Run.new(
   contract: Contract,
@@ -103,6 +106,9 @@ pub fn Run.new(
   off: [Pattern] = [],
   limits: Quota = quota.per_run,
 ) -> Run {
+  claim result.contract.value == contract and result.published.is_empty()
+  claim every pattern: Pattern { result.off.value.has(pattern) == off.has(pattern) }
+
   Run {
     contract: Frozen.of(contract),
     seed,
@@ -236,10 +242,12 @@ fn offer_to_all(
   }
 
   claim are_offered(old subscribers, subscribers, audience, message)
+  claim if off.has(every_liberty) and are_prompt(old subscribers) { are_prompt(subscribers) }
 
   var deal = Deal()
   for done, name in audience {
     invariant are_offered(old subscribers, subscribers, audience[..done], message)
+    invariant if off.has(every_liberty) and are_prompt(old subscribers) { are_prompt(subscribers) }
 
     edit subscriber = subscribers.at_to_edit(name)
     chosen = subscriber.chooser.choose(subscriber.stream.contract.value, edit deal)
@@ -256,7 +264,11 @@ fn record(
   chosen: [Oddity],
   off: Set<Pattern>,
 ) -> List<Oddity> {
+  claim liberties.items
+    == old liberties.items + chosen.map(each => entry_for(name, message_id, each, off))
+  claim result == chosen.filter(each => not entry_for(name, message_id, each, off).is_off)
   claim every each in result { chosen.has(each) }
+  claim if off.has(every_liberty) { result.is_empty() }
 
   var taken = List<Oddity>()
   for each in chosen {
@@ -320,6 +332,12 @@ fn flush_all(edit subscribers: Table<Text, Subscriber>) -> Int {
 
 // Starts over, and takes the same input again with these liberties off.
 pub fn Run.replay(edit self, off: [Pattern]) fails Refusal uses nothing {
+  claim if succeeds {
+    every pattern: Pattern {
+      @off.value.has(pattern) == (off.has(pattern) or (old @always_off).value.has(pattern))
+    }
+  }
+
   if @first_unmatched(off) is some(pattern) { fail Refusal.no_such_liberty(pattern) }
 
   var next = Run(@contract.value, @seed, @always_off.value, @limits)

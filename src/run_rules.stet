@@ -42,6 +42,9 @@ pub proof fn every_stream_obeys_the_contract(run: Run, name: Text) {
     }
   }
 
+  // With every liberty off, I have each of my messages once and in order, with no need of a flush.
+  claim if run.off.value.has(every_liberty) { got == owed(subscriber, run.published) }
+
   stream.obeys_its_contract(subscriber.stream)
 }
 
@@ -160,5 +163,25 @@ spec fn are_released(
     } else {
       identical(now.get(name), was.get(name))
     }
+  }
+}
+
+const every_liberty: Pattern = Pattern { subscriber: none, message_id: none, kind: none }
+
+// A liberty is off just if one of the patterns matches it.
+spec fn entry_for(name: Name, message_id: Int, chosen: Oddity, off: Set<Pattern>) -> Liberty {
+  entry = Liberty { subscriber: name, message_id, oddity: chosen }
+  Liberty { ..entry, is_off: any pattern in off { pattern.matches(entry) } }
+}
+
+// It has been sent each of its messages once, in order, and none is held.
+spec fn is_prompt(subscriber: Subscriber) -> Bool {
+  subscriber.stream.released() == subscriber.stream.offered
+    and subscriber.stream.holding().is_empty()
+}
+
+spec fn are_prompt(subscribers: Table<Text, Subscriber>) -> Bool {
+  every name: Text {
+    if subscribers.get(name) is some(subscriber) { is_prompt(subscriber) }
   }
 }

@@ -57,7 +57,9 @@ pub fn Stream.offer(edit self, message: Message, plan: Plan) -> List<Message> {
   claim @released() == (old self).released() + result
 
   // It takes no liberty that wasn't planned.
-  claim if (old @held).is_empty() and plan == Plan {} { result == [message] and @held.is_empty() }
+  claim if (old self).holding().is_empty() and plan == Plan {} {
+    result == [message] and @holding().is_empty()
+  }
 
   number = @next_offer
   @next_offer += 1
