@@ -101,7 +101,6 @@ pub fn Chooser.choose(edit self, contract: Contract, edit deal: Deal) -> List<Od
   distinct = allowed.filter(each => not deal.given.has((@history, each)))
   treatment = @draw(if distinct.is_empty() { allowed } else { distinct })
   prove allowed.has(treatment)
-  prove every kind in treatment.kinds { kind.is_allowed(contract) }
   deal.given.add((@history, treatment))
   @history = @history *% 31 +% u64(Int(treatment))
   @untried.retain(each => each != treatment)

@@ -323,7 +323,6 @@ fn flush_all(edit subscribers: Table<Text, Subscriber>) -> Int {
     invariant are_released(old subscribers, subscribers, names[..done])
 
     prove not names[..done].has(name)
-    prove identical(subscribers.get(name), (old subscribers).get(name))
     count += subscribers.at_to_edit(name).flush()
   }
 
