@@ -55,6 +55,7 @@ test "a connection has one subscriber" with scenarios {
   with_server("", () => {
     expect send("ann", "subscribe ann t\nsubscribe bob t\n")
       == "ok\nerror this connection already has a subscriber\n"
+    expect send("ann", "resume ann 0\n") == "error this connection already has a subscriber\n"
     expect send("bob", "subscribe bob t\n") == "ok\n"
   })
 }
@@ -149,12 +150,49 @@ test "a replay ends a subscriber's connection, and a new one gets the new stream
   })
 }
 
+test "every liberty in a list is switched off, on the command line or in a replay" with scenarios {
+  ids = ["ann:1:drop", "ann:2:delay", "ann:3:stall", "ann:4:repeat", "ann:4:echo"]
+  cut = each(0, 2, 5)
+  flags = ids[..cut].map(id => " --off {id}").join("")
+  with_server("{example_flags}{flags}", () => {
+    expect send("early", "subscribe ann orders\n") == "ok\n"
+    publish_example()
+    expect send("shop", "replay {ids[cut..].join(" ")}\n") == "ok\n"
+    expect send("ann", "subscribe ann orders\n") == """
+      ok
+      message 1 shop orders a placed
+      message 2 shop orders b placed
+      message 3 shop orders a paid
+      message 4 shop orders b paid
+      flushed
+
+      """
+  })
+}
+
+test "each replay ends the streams, and lets a name subscribe once more and resume" with scenarios {
+  with_server(example_flags, () => {
+    expect send("ann-0", "subscribe ann orders\n") == "ok\n"
+    publish_example()
+    expect receive("ann-0") == example_stream
+    for round in 1..=3 {
+      expect send("shop", "replay\n") == "ok\n"
+      expect receive("ann-{round - 1}") == "replayed\n"
+      expect send("ann-{round}", "subscribe ann orders\n") == "ok\n{example_stream}"
+      expect send("other-{round}", "subscribe ann orders\nresume ann 5\n")
+        == "error that name has already subscribed\nok\nflushed\n"
+    }
+  })
+}
+
 test "a replay that names a liberty wrongly changes nothing" with scenarios {
   with_server(example_flags, () => {
     expect send("ann", "subscribe ann orders\n") == "ok\n"
     publish_example()
     expect send("shop", "replay *:*:ghost ann:1:drop ann:2:drop\n")
       == "error no liberty matches ann:2:drop\n"
+    typo = each("bob:*:*", "*:5:*", "ann:*:ghost")
+    expect send("shop", "replay {typo}\n") == "error no liberty matches {typo}\n"
     expect receive("ann") == example_stream
   })
 }
