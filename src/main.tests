@@ -243,6 +243,42 @@ test "a report that a replay interrupts ends in an error, and doesn't mix the tw
   })
 }
 
+test "a long report has each liberty once, and none from after it was asked for" with scenarios {
+  with_server("--losses allowed --off *:*:delay --off *:*:stall", () => {
+    // The long name makes the report too large to be sent until its client reads.
+    name = "n".repeat(255)
+    expect send("ann", "subscribe {name} t\n") == "ok\n"
+    _ = send("shop", "publish p t k\n".repeat(3000))
+    got = Set.of(receive("ann").lines().map(line => copy line.split(' ').get(1) else ""))
+    start = write_bytes("reader", "report\n", 0s).bytes().utf8_lossy()
+    wait(1s)
+    expect send("shop", "publish p t k\n".repeat(300)).ends_with("ok 3300\n")
+
+    report = start + receive("reader")
+    lines = report.lines()
+    expect lines.size > 1000 and lines.last() == "ok {lines.size - 2}"
+    lost = List.filled_by(3000, i => i + 1).filter(id => not got.has("{id}"))
+    expect lines.filter_map(line => read_liberty(line)?.message_id) == lost
+  })
+}
+
+test "a report's heading has the options that repeat its run" with scenarios {
+  flags = "--seed {u64.max_value()} --order topic+key --order publisher --duplicates ordered"
+  with_server(flags, () => {
+    expect send("shop", "report\n") == "report {flags} --losses forbidden\nok 0\n"
+  })
+}
+
+test "a connection has a minute to send its first command" with scenarios {
+  with_server("", () => {
+    expect receive("slow") == "" and receive("silent") == ""
+    wait(55s)
+    expect send("slow", "flush\n") == "ok 0\n"
+    wait(10s)
+    expect write_bytes("silent", "", 1s).is_closed()
+  })
+}
+
 test "a shutdown doesn't wait for an idle client" with scenarios {
   with_server("", () => {
     expect send("shop", "publish shop orders k\n") == "ok 1\n"

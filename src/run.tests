@@ -303,3 +303,18 @@ test "subscribers and bytes are limited too" {
   expect run.publish(Frozen.of(Post { ..post, payload: "123456" })) fails :full
   expect run.publish(Frozen.of(post)) == 1
 }
+
+test "a command takes one step, and one more for each subscriber or topic that it involves" {
+  var run = Run(Contract {}, 1, limits: Quota { ..quota.per_run, steps: 100 })
+  _ = run.subscribe("ann", Set.of(["a", "b", "c"]))
+  _ = run.subscribe("bob", Set.of(["a"]))
+  expect run.room.steps == 100 - 4 - 2
+
+  for topic in ["a", "b", "z"] {
+    _ = run.publish(Frozen.of(Post { publisher: "p", topic, key: none, payload: "" }))
+  }
+
+  expect run.room.steps == 94 - 3 - 2 - 1
+  _ = run.flush()
+  expect run.room.steps == 88 - 3
+}
