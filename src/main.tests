@@ -220,6 +220,26 @@ test "a subscriber that was away can resume from any line" with scenarios {
   })
 }
 
+test "a subscriber that stops reading is cut off, and can resume with nothing missing"
+    with scenarios {
+  with_server("--order topic", () => {
+    expect send("ann", "subscribe ann t\n") == "ok\n"
+    post = "p t k {"x".repeat(500)}\n"
+    _ = send("shop", "publish {post}".repeat(1000) + "flush\n")
+    wait(2m)
+    ending = write_bytes("ann", "", 1s)
+    expect ending.is_closed()
+
+    // The last line may be only part of one.
+    received = ending.bytes().utf8_lossy()
+    count = received.count("\n")
+    expect count < 1000
+    rest = send("again", "resume ann {count}\n")
+    expect received.lines()[..count] + rest.lines()[1..]
+      == (List.filled_by(1000, i => "message {i + 1} {post}").join("") + "flushed\n").lines()
+  })
+}
+
 test "a resume is refused if it can't carry on the same stream" with scenarios {
   with_server("", () => {
     expect send("ann", "subscribe ann orders\n") == "ok\n"
@@ -269,11 +289,12 @@ test "a report's heading has the options that repeat its run" with scenarios {
   })
 }
 
-test "a connection has a minute to send its first command" with scenarios {
+test "a connection has a minute to send its first command, or the rest of a line" with scenarios {
+  (start, reply, rest) = each(("", "", "flush\n"), ("flush\nflu", "ok 0\n", "sh\n"))
   with_server("", () => {
-    expect receive("slow") == "" and receive("silent") == ""
+    expect send("slow", start) == reply and send("silent", start) == reply
     wait(55s)
-    expect send("slow", "flush\n") == "ok 0\n"
+    expect send("slow", rest) == "ok 0\n"
     wait(10s)
     expect write_bytes("silent", "", 1s).is_closed()
   })
