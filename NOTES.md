@@ -10,7 +10,7 @@
 1. I never get messages out of an order that the contract promises.
 2. I get only messages that were published to my topics, and none twice unless the contract allows duplicates.
 3. After a flush nothing is held back, and I have every message unless the contract allows losses.
-4. The same seed and the same ordered input give me the same deliveries.
+4. The same seed and the same ordered input give me the same deliveries, in later versions of the broker too.
 5. The report lists every liberty taken: with all of them switched off, I get each message once, at once and in order.
 6. Switching a liberty off leaves the others as they were, and the contract still holds.
 
