@@ -1,64 +1,6 @@
 // Checks the built broker on real sockets, with a run filled to each of its limits.
-import exec
 import net
-import settings
-import streams
-import unix
-
-const max_line_size = 1 << 20
-
-type Client { socket: net.Conn, lines: streams.LineReader }
-
-fn Client.new(port: net.Port) -> Client {
-  Client {
-    socket: net.connect("127.0.0.1", port),
-    lines: streams.LineReader.new_fail_fast(2 * max_line_size),
-  }
-}
-
-fn Client.receive(edit self) -> Text {
-  if not @socket.next_line(edit @lines) { panic("the broker closed the connection") }
-  @lines.line().utf8_lossy()
-}
-
-fn Client.ask(edit self, command: Str) -> Text {
-  @socket.add("{command}\n")
-  @receive()
-}
-
-// Reads a subscriber's stream up to the next flush, and returns its messages' ids.
-fn Client.receive_ids(edit self) -> List<Int> {
-  var ids = List<Int>()
-  loop {
-    line = @receive()
-    if line == "flushed" { return ids }
-    ids.push(line.split(' ').get(1)?.to_int() else panic("a line isn't a message"))
-  }
-}
-
-fn ensure(holds: Bool, rule: Str) {
-  if not holds {
-    Log.line("it should be true that {rule}")
-    panic("a check failed")
-  }
-}
-
-fn with_broker<E>(trial: fn(net.Port) fails E) {
-  program = Env.get("PROGRAM") else panic("PROGRAM isn't set")
-  port = settings.port("PORT") else panic("PORT isn't set")
-  command = exec.any_program(program, ["--listen", "127.0.0.1:{port}", "--order", "key"])
-  :started(server) = exec.start(command, exec.Start { output: :pipe, error: :inherit })
-    else panic("the broker didn't start")
-  if Exec.stream(server, :output)?.next() is none { panic("the broker didn't start") }
-
-  trial(port)
-
-  // On Windows, :term is a kill.
-  stopped = exec.stop(server, :term, 10s)
-  ensure(stopped is :exited(0) or Process.system() is :windows, "the broker stops cleanly")
-}
-
-fn ids_up_to(count: Size) -> List<Int> { List.filled_by(count, i => i + 1) }
+import ./harness { Client, ensure, ids_up_to, max_line_size, with_broker }
 
 // The subscriber reads nothing until the end.
 fn try_most_messages(port: net.Port) {
@@ -132,7 +74,7 @@ fn try_largest_messages(port: net.Port) {
 }
 
 fn main() {
-  with_broker(try_most_messages)
-  with_broker(try_most_subscribers)
-  with_broker(try_largest_messages)
+  with_broker("--order key", try_most_messages)
+  with_broker("--order key", try_most_subscribers)
+  with_broker("--order key", try_largest_messages)
 }

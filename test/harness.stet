@@ -1,0 +1,67 @@
+// Starts the built broker for the scripts beside this, and talks to it on real sockets.
+import exec
+import net
+import settings
+import streams
+import unix
+
+pub const max_line_size = 1 << 20
+
+pub type Client { pub socket: net.Conn, lines: streams.LineReader }
+
+pub fn Client.new(port: net.Port) -> Client {
+  Client {
+    socket: net.connect("127.0.0.1", port),
+    lines: streams.LineReader.new_fail_fast(2 * max_line_size),
+  }
+}
+
+pub fn Client.receive(edit self) -> Text {
+  if not @socket.next_line(edit @lines) { panic("the broker closed the connection") }
+  @lines.line().utf8_lossy()
+}
+
+pub fn Client.ask(edit self, command: Str) -> Text {
+  @socket.add("{command}\n")
+  @receive()
+}
+
+// Reads a subscriber's stream up to the next flush, and returns its messages' ids.
+pub fn Client.receive_ids(edit self) -> List<Int> {
+  var ids = List<Int>()
+  loop {
+    line = @receive()
+    if line == "flushed" { return ids }
+    ids.push(line.split(' ').get(1)?.to_int() else panic("a line isn't a message"))
+  }
+}
+
+pub fn ensure(holds: Bool, rule: Str) {
+  if not holds {
+    Log.line("it should be true that {rule}")
+    panic("a check failed")
+  }
+}
+
+// `memory` is a limit like a container's, such as "64M".
+pub fn with_broker<E>(flags: Str, memory: Setting? = none, trial: fn(net.Port) fails E) {
+  program = Env.get("PROGRAM") else panic("PROGRAM isn't set")
+  port = settings.port("PORT") else panic("PORT isn't set")
+  words = "--listen 127.0.0.1:{port} {flags}".words().map(word => copy word)
+  command = exec.any_program(program, words)
+  var start = exec.Start { output: :pipe, error: :inherit }
+  if memory is some(size) {
+    start.settings.push(exec.EnvVar { name: "STET_MEMORY", value: size })
+  }
+
+  :started(server) = exec.start(command, start) else panic("the broker didn't start")
+  if Exec.stream(server, :output)?.next() is none { panic("the broker didn't start") }
+
+  trial(port)
+
+  // On Windows, :term is a kill.
+  stopped = exec.stop(server, :term, 10s)
+  ensure(stopped is :exited(0) or Process.system() is :windows, "the broker stops cleanly")
+}
+
+pub fn ids_up_to(count: Size) -> List<Int> { List.filled_by(count, i => i + 1) }
