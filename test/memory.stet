@@ -2,24 +2,81 @@
 import net
 import ./harness { Client, ensure, ids_up_to, with_broker }
 
-fn try_flush(port: net.Port) {
-  for i in 0..1000 {
+const refusal = "error out of memory"
+
+// Ways to fill the memory. Under `--order topic`, a stalled message holds all that follow it.
+table Load       | subscribers: Int | payload_size: Size | flags: Str {
+  held           | 1000             | 0                  | "--order topic"
+  held_copies    | 1000             | 0                  | "--order topic --duplicates ordered"
+  sent_copies    | 1000             | 0                  | "--duplicates unordered"
+  long_held      | 50               | 0                  | "--order topic --duplicates ordered"
+  small_messages | 1                | 0                  | ""
+  large_messages | 3                | 200_000            | "--order topic"
+}
+
+fn subscribe_many(port: net.Port, count: Int) {
+  for i in 0..count {
     var client = Client(port)
     ensure(client.ask("subscribe s{i} t") == "ok", "each can subscribe")
   }
-
-  var shop = Client(port), count = 0
-  loop {
-    reply = shop.ask("publish shop t k") catch _ { break }
-    if not reply.starts_with("ok") { break }
-    count += 1
-  }
-
-  var other = Client(port)
-  reply = other.ask("flush") catch _ { "" }
-  ensure(reply.starts_with("ok"), "a broker that's short of memory can be flushed")
-  ensure(other.ask("resume s0 0") == "ok", "a subscriber can resume")
-  ensure(other.receive_ids() == ids_up_to(count), "it gets every message")
 }
 
-fn main() { with_broker("--order topic", "48M", try_flush) }
+// Returns how many messages were accepted.
+fn publish_until_refused(edit shop: Client, payload_size: Size) -> Size {
+  command = "publish shop t k {"x".repeat(payload_size)}"
+  var count: Size = 0
+  loop {
+    reply = shop.ask(command)
+    if reply == refusal { return count }
+    count += 1
+    ensure(reply == "ok {count}", "a publish is accepted until memory is short")
+  }
+}
+
+fn ensure_flush_releases(port: net.Port, count: Size) {
+  var client = Client(port)
+  ensure(client.ask("flush").starts_with("ok"), "a broker that's short of memory can be flushed")
+  ensure(client.ask("resume s0 0") == "ok", "a subscriber can resume")
+  ensure(Set.of(client.receive_ids()) == Set.of(ids_up_to(count)), "it gets every message")
+}
+
+fn try_load(port: net.Port, load: Load) {
+  subscribe_many(port, load.subscribers)
+  var shop = Client(port)
+  count = publish_until_refused(edit shop, load.payload_size)
+  ensure(
+    count * load.subscribers > 20_000 or count * load.payload_size > 16 << 20,
+    "it takes a fair load before it refuses",
+  )
+  ensure_flush_releases(port, count)
+}
+
+// Here it's subscriptions that fill the memory, while messages are held.
+fn try_late_subscribers(port: net.Port) {
+  subscribe_many(port, 900)
+  var shop = Client(port)
+  for id in 1..=20 {
+    ensure(shop.ask("publish shop t k") == "ok {id}", "each is accepted")
+  }
+
+  for i in 0..100 {
+    var client = Client(port)
+    topics = List.filled_by(2000, topic => "{i}-{topic}").join(" ")
+    reply = client.ask("subscribe {"{i}".pad_end(255, 'n')} {topics}")
+    if reply == refusal { return ensure_flush_releases(port, 20) }
+    ensure(reply == "ok", "a subscribe is accepted until memory is short")
+  }
+
+  panic("memory never ran short")
+}
+
+fn main() {
+  limits: List<Setting> = ["32M", "48M"]
+  for memory in limits {
+    for load in Load.all {
+      with_broker(load.flags, memory, port => try_load(port, load))
+    }
+
+    with_broker("--order topic", memory, try_late_subscribers)
+  }
+}
