@@ -29,6 +29,6 @@
 - A replay is refused if a pattern names a subscriber or a message but matches no liberty. `--off` can't be checked in that way.
 - A replay cuts off a stream or a report that's still being sent. The stream ends with `replayed`, and the report with an error.
 - A full run refuses a flush only if nothing has been published since the last one.
-- If memory runs short before the run is full, publishes and subscribes get `error out of memory`.
+- If memory runs short before the run is full, the commands that a full run would refuse get `error out of memory`. That starts while there's still enough to flush what's held.
 - A connection has a minute to send its first command, and can then be idle for any time between commands.
 - A client is cut off if it's silent for a minute partway through a line, or reads nothing for a minute while a send to it is blocked. A subscriber can then `resume`.

@@ -61,6 +61,10 @@ fn Subscriber.flush(edit self) -> Size {
   released.size
 }
 
+// In bytes, with some to spare. A change copies the subscriber with all that it holds, and then
+// each held delivery becomes an event, which may make the journal double its storage.
+fn Subscriber.flush_memory(self) -> Int { 2048 + 320 * @stream.held_count() + 64 * @events.size() }
+
 fn deliver(edit events: Journal<Event>, messages: [Message]) {
   claim events.items == old events.items + events_of(messages)
   claim messages_in(events.items) == messages_in(old events.items) + messages
@@ -75,8 +79,8 @@ pub type Run {
   off: Frozen<Set<Pattern>>,  // those, and the ones that the latest replay named
   pub readonly replay_count: Int = 0,
   limits: Quota,
-  room: Quota,              // what's left of those
-  is_flushed: Bool = true,  // whether nothing has been published since the last flush
+  room: Quota,                           // what's left of those
+  pub readonly is_flushed: Bool = true,  // whether nothing has been published since the last flush
   inputs: Queue<Input> = Queue(),
   message_count: Int = 0,
   published: ProofOnly<List<Message>> = proof_only([]),
@@ -302,6 +306,13 @@ pub fn Run.flush(edit self) -> Int fails Refusal uses nothing {
   @inputs.push_back(:flush)
   @is_flushed = true
   flush_all(edit @subscribers)
+}
+
+// How many bytes have to be free for a flush to finish.
+pub fn Run.flush_memory(self) -> Int {
+  var total = 0
+  @subscribers.each((_, subscriber) => { total += subscriber.flush_memory() })
+  total
 }
 
 fn flush_all(edit subscribers: Table<Text, Subscriber>) -> Int {

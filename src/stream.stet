@@ -48,6 +48,8 @@ pub type Stream {
 
 pub fn Stream.new(contract: Frozen<Contract>) -> Stream { Stream { contract } }
 
+pub fn Stream.held_count(self) -> Size { @held.size }
+
 // Takes the subscriber's next message, and returns the deliveries that are now due.
 pub fn Stream.offer(edit self, message: Message, plan: Plan) -> List<Message> {
   require plan.is_legal(@contract.value), message.id > @last_id

@@ -8,8 +8,10 @@ import ./protocol { Command }
 import ./run { Cursor, Refusal, Run }
 
 const max_line_size = 1 << 20
-const page_size = 256       // how many lines are read from the run at a time
-const send_size = 64 << 10  // how many bytes are gathered for one write
+const page_size = 256                      // how many lines are read from the run at a time
+const send_size = 64 << 10                 // how many bytes are gathered for one write
+const memory_per_topic = 2048              // the most bytes that a subscription adds for each
+const memory_per_line = 4 * max_line_size  // the most that it takes to read one and parse it
 const run_changed = tasks.Notify.new()
 
 pub shared port Broker = SharedState<Run>
@@ -104,8 +106,8 @@ fn run_command(
   edit cursor: Cursor?,
   command: Command,
 ) -> Text {
+  if not has_memory_for(command) { return "error out of memory" }
   match command {
-    :publish(_) | :subscribe(_, _) if not config.has_memory_for_growth() => "error out of memory"
     :publish(post) => "ok {change_run(run => run.publish(Frozen.of(post)))}"
     :flush => "ok {change_run(run => run.flush())}"
     :report => "ok {send_report(edit connection)}"
@@ -124,6 +126,24 @@ fn run_command(
       "ok"
     }
   }
+}
+
+fn has_memory_for(command: Command) -> Bool {
+  bytes = shared_state.read(Broker, run => memory_needed(run, command)) else return true
+  config.has_memory_for_growth(bytes + memory_per_line)
+}
+
+// A command that adds to the run has to leave enough memory for a flush. This is none for those
+// that get at what the run has already accepted, since they're always tried.
+fn memory_needed(run: Run, command: Command) -> Int? {
+  growth = match command {
+    :publish(post) => post.size()
+    :subscribe(_, topics) => topics.size * memory_per_topic
+    :flush if run.is_flushed => 0
+    :flush | :resume(_, _) | :report | :replay(_) => return none
+  }
+
+  growth + run.flush_memory()
 }
 
 fn change_run<R: Owned, E>(change: pure fn(edit Run) -> R fails E) -> R {

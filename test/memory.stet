@@ -11,7 +11,7 @@ table Load       | subscribers: Int | payload_size: Size | flags: Str {
   sent_copies    | 1000             | 0                  | "--duplicates unordered"
   long_held      | 50               | 0                  | "--order topic --duplicates ordered"
   small_messages | 1                | 0                  | ""
-  large_messages | 3                | 200_000            | "--order topic"
+  large_messages | 3                | 1_000_000          | "--order topic"
 }
 
 fn subscribe_many(port: net.Port, count: Int) {
@@ -70,6 +70,17 @@ fn try_late_subscribers(port: net.Port) {
   panic("memory never ran short")
 }
 
+// A flush that releases nothing still adds a line to every stream.
+fn try_empty_flushes(port: net.Port) {
+  subscribe_many(port, 1000)
+  var shop = Client(port), reply = shop.ask("flush")
+  while reply == "ok 0" { reply = shop.ask("flush") }
+  ensure(reply == refusal, "an empty flush is accepted until memory is short")
+
+  var client = Client(port)
+  ensure(client.ask("resume s0 0") == "ok", "a subscriber can still resume")
+}
+
 fn main() {
   limits: List<Setting> = ["32M", "48M"]
   for memory in limits {
@@ -78,5 +89,6 @@ fn main() {
     }
 
     with_broker("--order topic", memory, try_late_subscribers)
+    with_broker("", memory, try_empty_flushes)
   }
 }
