@@ -81,7 +81,14 @@ fn try_empty_flushes(port: net.Port) {
   ensure(client.ask("resume s0 0") == "ok", "a subscriber can still resume")
 }
 
+fn try_replay(port: net.Port) {
+  try_load(port, :held)
+  var shop = Client(port)
+  ensure(shop.ask("replay") == refusal, "a replay that doesn't fit is refused")
+}
+
 fn main() {
+  with_broker("--order topic", "32M", try_replay)
   limits: List<Setting> = ["32M", "48M"]
   for memory in limits {
     for load in Load.all {
