@@ -106,6 +106,7 @@ pub fn refusal_reason(refusal: Refusal) -> Text {
     :past_the_end => "that stream doesn't have so many lines"
     :no_such_liberty(pattern) => "no liberty matches {pattern}"
     :full => "the run is full"
+    :out_of_memory => "out of memory"
     :replayed => "the run was replayed"
   }
 }

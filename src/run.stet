@@ -21,6 +21,7 @@ pub type Refusal =
   | no_such_liberty(Pattern)
   | replayed
   | full
+  | out_of_memory
 
 // A command that deliveries depend on.
 type Input = subscribe(name: Name, topics: Frozen<Set<Text>>) | publish(Frozen<Post>) | flush

@@ -106,15 +106,14 @@ fn run_command(
   edit cursor: Cursor?,
   command: Command,
 ) -> Text {
-  if not has_memory_for(command) { return "error out of memory" }
   match command {
-    :publish(post) => "ok {change_run(run => run.publish(Frozen.of(post)))}"
-    :flush => "ok {change_run(run => run.flush())}"
+    :publish(post) => "ok {change_run(command, run => run.publish(Frozen.of(post)))}"
+    :flush => "ok {change_run(command, run => run.flush())}"
     :report => "ok {send_report(edit connection)}"
     :subscribe(_, _) | :resume(_, _) if cursor is not none =>
       "error this connection already has a subscriber"
     :subscribe(name, topics) => {
-      cursor = change_run(run => run.subscribe(name, topics))
+      cursor = change_run(command, run => run.subscribe(name, topics))
       "ok"
     }
     :resume(name, position) => {
@@ -122,7 +121,7 @@ fn run_command(
       "ok"
     }
     :replay(off) => {
-      change_run(run => run.replay(off))
+      change_run(command, run => run.replay(off))
       "ok"
     }
   }
@@ -146,11 +145,21 @@ fn memory_needed(run: Run, command: Command) -> Int? {
   growth + run.flush_memory()
 }
 
-fn change_run<R: Owned, E>(change: pure fn(edit Run) -> R fails E) -> R {
-  shared_state.change(Broker, (run, tx) => {
-    tx.wake_all(run_changed)
-    change(edit run)
-  })
+// A change that runs out of memory is dropped and refused, and its connection carries on.
+fn change_run<R: Copy + Owned>(
+  command: Command,
+  change: pure fn(edit Run) -> R fails Refusal,
+) -> R {
+  tasks.isolated(() => {
+    if not has_memory_for(command) { fail Refusal.out_of_memory }
+    shared_state.change(Broker, (run, tx) => {
+      tx.wake_all(run_changed)
+      change(edit run)
+    })
+  }) catch tasks.StopReport(report) {
+    if report.reason is :memory and not report.had_side_effect { fail Refusal.out_of_memory }
+    fail listener.EndReason.stopped(report.reason)
+  }
 }
 
 pub fn send_goodbye(socket: net.Conn, reason: listener.EndReason) {
