@@ -47,11 +47,14 @@ fn first_stream(port: net.Port, command: Str) -> List<Int> {
 }
 
 // Whether a replay fits depends on the load, so either answer is right if the run bears it out.
-fn ensure_replay_is_answered(port: net.Port) {
+fn ensure_replay_is_answered(port: net.Port, count: Size) {
   stream = first_stream(port, "resume s0 0")
   var shop = Client(port)
   reply = shop.ask("replay *:*:*")
-  if reply == "ok" { return }
+  if reply == "ok" {
+    return ensure(first_stream(port, "subscribe s0 t") == ids_up_to(count), "it was replayed")
+  }
+
   ensure(reply == refusal, "a replay that doesn't fit is refused")
   ensure(shop.ask("resume s0 0") == "ok", "the connection carries on")
   ensure(shop.receive_ids() == stream, "a refused replay changes nothing")
@@ -66,7 +69,7 @@ fn try_load(port: net.Port, load: Load) {
     "it takes a fair load before it refuses",
   )
   ensure_flush_releases(port, count)
-  ensure_replay_is_answered(port)
+  ensure_replay_is_answered(port, count)
 }
 
 // Here it's subscriptions that fill the memory, while messages are held.
@@ -95,7 +98,7 @@ fn try_empty_flushes(port: net.Port) {
   while reply == "ok 0" { reply = shop.ask("flush") }
   ensure(reply == refusal, "an empty flush is accepted until memory is short")
 
-  ensure_replay_is_answered(port)
+  ensure_replay_is_answered(port, 0)
 }
 
 fn main() {
