@@ -1,0 +1,43 @@
+import ./contract { Contract }
+import ./message { Post }
+import ./quota { Quota }
+
+type Pick = a | b
+type Step = publish(topic: Pick) | subscribe(name: Pick, topic: Pick) | flush | replay
+type Steps = List<Step> where it.size <= 20
+
+fn Step.command(self) -> Command {
+  match self {
+    :publish(topic) => :publish(Post { publisher: "p", topic: topic.name, key: none, payload: "" })
+    :subscribe(name, topic) => :subscribe(name.name, Set.of([copy topic.name]))
+    :flush => :flush
+    :replay => :replay([])
+  }
+}
+
+// Returns why the run refused the command, if it did.
+fn apply(edit run: Run, command: Command) -> Refusal? {
+  match command {
+    :publish(post) => _ = run.publish(Frozen.of(post))
+    :subscribe(name, topics) => _ = run.subscribe(name, topics)
+    :flush => _ = run.flush()
+    :replay(off) => run.replay(off)
+    :resume(_, _) | :report => {}
+  } catch refusal {
+    return refusal
+  }
+
+  none
+}
+
+test "the commands that need spare memory are those that a full run refuses" (steps: Steps) {
+  var run = Run(Contract {}, 1, limits: Quota { ..quota.per_run, steps: 4 })
+  for step in [Step.subscribe(:a, :a), Step.publish(:a)] {
+    expect apply(edit run, step.command()) is none
+  }
+
+  for step in steps {
+    needs_memory = memory_needed(run, step.command()) is not none
+    expect needs_memory == (apply(edit run, step.command()) == Refusal.full)
+  }
+}
