@@ -168,6 +168,8 @@ pub fn Run.subscribe(edit self, name: Name, topics: Set<Text>) -> Cursor fails R
   Cursor { name, replay_count: @replay_count, position: 0 }
 }
 
+pub fn Run.has_subscriber(self, name: Name) -> Bool { @subscribers.has(name) }
+
 // Returns a cursor for a client that already has the first `position` events of a stream.
 pub fn Run.resume(self, name: Name, position: Size) -> Cursor fails Refusal {
   subscriber = @subscribers.get(name) else fail Refusal.no_such_subscriber

@@ -137,9 +137,9 @@ fn has_memory_for(command: Command) -> Bool {
 fn memory_needed(run: Run, command: Command) -> Int? {
   growth = match command {
     :publish(post) => post.size()
-    :subscribe(_, topics) => topics.size * memory_per_topic
+    :subscribe(name, topics) if not run.has_subscriber(name) => topics.size * memory_per_topic
     :flush if run.is_flushed => 0
-    :flush | :resume(_, _) | :report | :replay(_) => return none
+    :subscribe(_, _) | :flush | :resume(_, _) | :report | :replay(_) => return none
   }
 
   growth + run.flush_memory()
