@@ -35,11 +35,26 @@ fn ensure_no_slower(command: Str, alone: Duration, in_crowd: Duration) {
   ensure(in_crowd < alone * max_slowdown, "a crowd doesn't slow a command")
 }
 
+// None of these commands involves the crowd.
 fn try_listening_crowd(port: net.Port) {
+  commands = ["publish shop unheard k", "publish shop t k", "subscribe ann t", "resume bob 0"]
+  _ = subscriber(port, "ann", "t")
   var shop = Client(port)
-  alone = time_repeated(edit shop, "publish shop t k")
-  _crowd = List.filled_by(700, i => subscriber(port, "s{i}", "other"))
-  ensure_no_slower("publish", alone, time_repeated(edit shop, "publish shop t k"))
+  alone = commands.map(command => time_repeated(edit shop, command))
+  var crowd = List.filled_by(700, i => subscriber(port, "s{i}", "other"))
+  for at, command in commands {
+    ensure_no_slower(command, alone[at], time_repeated(edit shop, command))
+  }
+
+  _ = shop.ask("flush")
+  for edit client in crowd {
+    ensure(client.receive() == "flushed", "the crowd was listening")
+  }
+
+  _ = shop.ask("replay")
+  for edit client in crowd {
+    ensure(client.receive() == "replayed", "each is told of a replay")
+  }
 }
 
 fn main() { with_broker("", try_listening_crowd) }
