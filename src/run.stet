@@ -170,6 +170,12 @@ pub fn Run.subscribe(edit self, name: Name, topics: Set<Text>) -> Cursor fails R
 
 pub fn Run.has_subscriber(self, name: Name) -> Bool { @subscribers.has(name) }
 
+pub fn Run.subscriber_names(self) -> List<Text> { @subscribers.keys() }
+
+pub fn Run.audience(self, topic: Name) -> List<Text> {
+  (@audiences.get(topic) else []).map(name => copy name[..])
+}
+
 // Returns a cursor for a client that already has the first `position` events of a stream.
 pub fn Run.resume(self, name: Name, position: Size) -> Cursor fails Refusal {
   subscriber = @subscribers.get(name) else fail Refusal.no_such_subscriber

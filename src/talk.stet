@@ -1,6 +1,6 @@
 // Handles one connection: it answers each command, and sends a subscriber its stream.
 import net
-import shared_state { SharedState }
+import shared_state { SharedState, Tx }
 import tasks
 import server/config
 import server/listener
@@ -12,7 +12,7 @@ const page_size = 256                      // how many lines are read from the r
 const send_size = 64 << 10                 // how many bytes are gathered for one write
 const memory_per_topic = 2048              // the most bytes that a subscription adds for each
 const memory_per_line = 4 * max_line_size  // the most that it takes to read one and parse it
-const run_changed = tasks.Notify.new()
+const stream_changed = tasks.Notify.new()  // Each subscriber has one that's derived from its name.
 
 pub shared port Broker = SharedState<Run>
 
@@ -59,7 +59,7 @@ fn next_line(edit connection: listener.Connection, edit cursor: Cursor?) -> List
   connection.mark_idle()
   connection.read_line_or(
     max_line_size,
-    run_changed,
+    stream_changed.derive_from_text(reader.name),
     () => shared_state.read(Broker, run => run.has_news(reader)),
   )
 }
@@ -153,13 +153,24 @@ fn change_run<R: Copy + Owned>(
   tasks.isolated(() => {
     if not has_memory_for(command) { fail Refusal.out_of_memory }
     shared_state.change(Broker, (run, tx) => {
-      tx.wake_all(run_changed)
+      wake_subscribers(run, command, edit tx)
       change(edit run)
     })
   }) catch tasks.StopReport(report) {
     if report.reason is :memory and not report.had_side_effect { fail Refusal.out_of_memory }
     fail listener.EndReason.stopped(report.reason)
   }
+}
+
+// Wakes just those whose streams the command can change.
+fn wake_subscribers(run: Run, command: Command, edit tx: Tx) {
+  names = match command {
+    :publish(post) => run.audience(post.topic)
+    :flush | :replay(_) => run.subscriber_names()
+    :subscribe(_, _) | :resume(_, _) | :report => return
+  }
+
+  for name in names { tx.wake_all(stream_changed.derive_from_text(name)) }
 }
 
 pub fn send_goodbye(socket: net.Conn, reason: listener.EndReason) {
