@@ -289,6 +289,13 @@ test "a report's heading has the options that repeat its run" with scenarios {
   })
 }
 
+test "a report's heading says which liberties are off" with scenarios {
+  with_server("--off ann:1:drop", () => {
+    expect send("shop", "report\n")
+      == "report --seed 1 --duplicates forbidden --losses forbidden --off=ann:1:drop\nok 0\n"
+  })
+}
+
 test "a connection has a minute to send its first command, or the rest of a line" with scenarios {
   (start, reply, rest) = each(("", "", "flush\n"), ("flush\nflu", "ok 0\n", "sh\n"))
   with_server("", () => {
