@@ -296,6 +296,25 @@ test "a report's heading says which liberties are off" with scenarios {
   })
 }
 
+test "a broker that's started from a report's heading gives the same stream and report"
+    with scenarios {
+  name = each("ann", "-a:b=c")
+  off = each("", "--off *:*:drop", "--off *:2:* --off={name}:3:*")
+  replays = each("replay", "replay *:*:*\nreplay *:*:delay *:*:stall", "replay {name}:*:*")
+  var first = ""
+  with_server("{example_flags} {off}", () => { first = replayed_example(name, replays) })
+  flags = first.lines()[0].trim_prefix("report ")
+  with_server(flags, () => { expect replayed_example(name, "replay") == first })
+}
+
+// The report and the stream that README.md's example leaves after some replays.
+fn replayed_example(name: Str, replays: Str) -> Text {
+  expect send("early", "subscribe {name} orders\n") == "ok\n"
+  publish_example()
+  for line in replays.lines() { expect send("shop", "{line}\n") == "ok\n" }
+  send("late", "report\nsubscribe {name} orders\n")
+}
+
 test "a connection has a minute to send its first command, or the rest of a line" with scenarios {
   (start, reply, rest) = each(("", "", "flush\n"), ("flush\nflu", "ok 0\n", "sh\n"))
   with_server("", () => {
