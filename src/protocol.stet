@@ -86,10 +86,13 @@ pub fn event_line(event: Event) -> Text {
 }
 
 // The first line of a report, which has the options that repeat its run.
-pub fn report_heading(contract: Contract, seed: u64) -> Text {
+pub fn report_heading(contract: Contract, seed: u64, off: Set<Pattern>) -> Text {
   order = contract.order.map(scope => " --order {scope}").join("")
   freedoms = "--duplicates {contract.duplicates.name} --losses {contract.losses.name}"
-  "report --seed {seed}{order} {freedoms}\n"
+
+  // Without the `=`, a name that begins with a dash would be read as an option.
+  switches = off.map(pattern => " --off={pattern}").join("")
+  "report --seed {seed}{order} {freedoms}{switches}\n"
 }
 
 pub fn report_line(entry: Liberty) -> Text {

@@ -77,7 +77,7 @@ pub type Run {
   pub readonly contract: Frozen<Contract>,
   pub readonly seed: u64,
   always_off: Frozen<List<Pattern>>,
-  off: Frozen<Set<Pattern>>,  // those, and the ones that the latest replay named
+  pub readonly off: Frozen<Set<Pattern>>,  // those, and the ones that the latest replay named
   pub readonly replay_count: Int = 0,
   limits: Quota,
   room: Quota,                           // what's left of those
