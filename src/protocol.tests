@@ -29,6 +29,10 @@ test "a resume needs a count that's in range" {
   ) fails :usage(_)
 }
 
+test "a usage error gives the form of its command" {
+  expect parse_command(" flush now") fails :usage("flush")
+}
+
 test "no line makes the parser panic" (rest: List<u8>) {
   verb = each("", "publish ", "subscribe ", "resume ann ", "replay ")
   _ = parse_command(concat([verb, rest])) catch _ { return }
