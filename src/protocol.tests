@@ -29,8 +29,17 @@ test "a resume needs a count that's in range" {
   ) fails :usage(_)
 }
 
-test "a usage error gives the form of its command" {
-  expect parse_command(" flush now") fails :usage("flush")
+test "a usage error gives the form of its command, however the line is spaced" {
+  form = each(
+    "flush",
+    "report",
+    "publish PUBLISHER TOPIC KEY [PAYLOAD]",
+    "subscribe NAME TOPIC...",
+    "resume NAME COUNT",
+    "replay [SUBSCRIBER:MESSAGE:KIND...]",
+  )
+  line = "{each("", " ", "\t")}{form.cut(' ').0}{each(" ", "  ", "\t")}now"
+  expect parse_command(line) fails :usage(given) and given == form
 }
 
 test "no line makes the parser panic" (rest: List<u8>) {
