@@ -5,6 +5,7 @@ import ./message { Name, Post, max_name_size }
 import ./run { Event, Refusal }
 
 const no_key = "-"
+const publish_form = "publish PUBLISHER TOPIC KEY [PAYLOAD]"
 
 pub type Command =
   | publish(Post)
@@ -36,6 +37,7 @@ pub fn parse_command(line: [u8]) -> Command fails BadLine {
 
   words = text.words().list()
   match words {
+    ["publish", ..] => fail BadLine.usage(publish_form)  // It wasn't spaced as a publish has to be.
     ["subscribe", name, ..] if name == liberty.wildcard => fail BadLine.wildcard_name
     ["subscribe", name, _, ..] => :subscribe(parse_name(name), parse_topics(words[2..]))
     ["subscribe", ..] => fail BadLine.usage("subscribe NAME TOPIC...")
@@ -43,7 +45,7 @@ pub fn parse_command(line: [u8]) -> Command fails BadLine {
     ["resume", ..] => fail BadLine.usage("resume NAME COUNT")
     ["flush"] => :flush
     ["report"] => :report
-    ["flush", ..] | ["report", ..] => fail BadLine.usage(verb)
+    ["flush", ..] | ["report", ..] => fail BadLine.usage(words[0])
     ["replay", ..] => :replay(words[1..].map(word => parse_pattern(word)))
     else => fail BadLine.unknown_command
   }
@@ -68,7 +70,7 @@ fn parse_post(arguments: Str) -> Post {
   (publisher, after_publisher) = arguments.cut(' ')
   (topic, after_topic) = (after_publisher else "").cut(' ')
   (key, payload) = (after_topic else "").cut(' ')
-  if key.is_empty() { fail BadLine.usage("publish PUBLISHER TOPIC KEY [PAYLOAD]") }
+  if key.is_empty() { fail BadLine.usage(publish_form) }
   Post {
     publisher: parse_name(publisher),
     topic: parse_name(topic),
