@@ -101,7 +101,17 @@ fn try_empty_flushes(port: net.Port) {
   ensure_replay_is_answered(port, 0)
 }
 
+// Half of the 32 MiB goes to connections, at 2 MiB each.
+fn try_too_many_connections(port: net.Port) {
+  var clients = List.filled_by(8, _ => Client(port))
+  for edit client in clients { ensure(client.ask("flush") == "ok 0", "eight can connect") }
+  var late = Client(port)
+  ensure(late.ask("flush") == "error the broker is too busy", "one more is told why it can't")
+  ensure(clients[0].ask("flush") == "ok 0", "the others carry on")
+}
+
 fn main() {
+  with_broker("", "32M", try_too_many_connections)
   limits: List<Setting> = ["32M", "48M"]
   for memory in limits {
     for load in Load.all {
