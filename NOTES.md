@@ -3,8 +3,11 @@
 ## Open questions about the spec
 - **Does order "per key" reach across topics?** Brokers differ, so the contract says which: `key` does, and `topic+key` doesn't.
 - **Does a late duplicate break order, as in 1 2 1?** The contract says that too: `ordered` duplicates keep their place, and `unordered` ones may come at any time after the first delivery.
-- **Must every subscriber's stream differ?** It can't always, since a strict contract or a short input may leave one legal stream. Subscribers that have been treated alike so far are dealt different oddities while there are enough to go round, which may still come to the same deliveries.
+- **Must every subscriber's stream differ?** It can't always, since a strict contract or a short input may leave one legal stream. Subscribers that have been treated alike so far are dealt different oddities while there are enough to go round, which may still come to the same deliveries. With `--order key` and two keys, two subscribers get the same stream of four messages from about one seed in nine, and of thirty from one in a hundred.
 - **Who supplies the input of a replay?** Either side. The broker can replay the input that it recorded, or be started again with liberties switched off.
+- **Should a `resume` end the name's earlier connection?** It doesn't, so both get the stream. Nor can it tell that a count is from before a replay, once someone has subscribed with that name again.
+- **Should a client be able to send megabytes before it reads?** It can't, since the broker doesn't read from a connection while a send to it is blocked. A subscriber that publishes about 3.5 MB to itself without reading hangs, and is cut off after a minute.
+- **Should Unicode's other spaces, controls and line breaks be refused?** Names and payloads may have U+0085, U+00A0 or U+2028, so a client has to split only at ASCII's space and line feed.
 
 ## Rules that must always hold
 1. I never get messages out of an order that the contract promises.
@@ -30,5 +33,6 @@
 - A replay cuts off a stream or a report that's still being sent. The stream ends with `replayed`, and the report with an error.
 - A full run refuses a flush only if nothing has been published since the last one.
 - If memory runs short before the run is full, the commands that a full run would refuse get `error out of memory`. That starts while there's still enough to flush what's held.
+- A connection whose first line looks like HTTP, as `subscribe ann HTTP/1.1` does, is closed with no reply.
 - A connection has a minute to send its first command, and can then be idle for any time between commands.
 - A client is cut off if it's silent for a minute partway through a line, or reads nothing for a minute while a send to it is blocked. A subscriber can then `resume`.
