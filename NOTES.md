@@ -1,13 +1,7 @@
 # Notes
 
 ## Open questions about the spec
-- **Does order "per key" reach across topics?** Brokers differ, so the contract says which: `key` does, and `topic+key` doesn't.
-- **Does a late duplicate break order, as in 1 2 1?** The contract says that too: `ordered` duplicates keep their place, and `unordered` ones may come at any time after the first delivery.
-- **Must every subscriber's stream differ?** It can't always, since a strict contract or a short input may leave one legal stream. Subscribers that have been treated alike so far are dealt different oddities while there are enough to go round, which may still come to the same deliveries. With `--order key` and two keys, two subscribers get the same stream of four messages from about one seed in nine, and of thirty from one in a hundred.
-- **Who supplies the input of a replay?** Either side. The broker can replay the input that it recorded, or be started again with liberties switched off.
-- **Should a `resume` end the name's earlier connection?** It doesn't, so both get the stream. Nor can it tell that a count is from before a replay, once someone has subscribed with that name again.
-- **Should a client be able to send megabytes before it reads?** It can't, since the broker doesn't read from a connection while a send to it is blocked. A subscriber that publishes about 3.5 MB to itself without reading hangs, and is cut off after a minute.
-- **Should Unicode's other spaces, controls and line breaks be refused?** Names and payloads may have U+0085, U+00A0 or U+2028, so a client has to split only at ASCII's space and line feed.
+None.
 
 ## Rules that must always hold
 1. I never get messages out of an order that the contract promises.
@@ -16,8 +10,13 @@
 4. The same seed and the same ordered input give me the same deliveries, in later versions of the broker too.
 5. The report lists every liberty taken: with all of them switched off, I get each message once, at once and in order.
 6. Switching a liberty off leaves the others as they were, and the contract still holds.
+7. Whatever verdicts I give, a search ends. The blamed liberties alone give streams that failed, and leaving out any one of them gives streams that I passed.
+8. Every trial's streams obey the contract, and are those of a replay with the same liberties off.
 
 ## Other rules
+- Order per `key` reaches across topics, and order per `topic+key` doesn't.
+- Subscribers' streams needn't differ. Those that have been treated alike so far are dealt different oddities while there are enough to go round, which may still come to the same deliveries.
+- Either side can supply a replay's input. The broker replays what it recorded, or is started again with liberties switched off.
 - The ordered input is the subscribes, publishes and flushes, in the order that the broker accepted them. Clients that race may be ordered differently next time, but `replay` keeps the recorded order.
 - A subscriber's stream can depend on which others share its topics. It doesn't depend on which of them subscribed first between two publishes.
 - A subscriber gets only what's published after it subscribes. Topics match exactly, with no wildcards.
@@ -27,10 +26,20 @@
 - A loss is decided when the message is published, so a flush loses nothing. A liberty is reported from then too, even if it turns out to change no order.
 - A subscriber's stream goes on growing while its client is slow or away. A client that closes its sending side counts as away.
 - A name can subscribe once, and once more after each replay. Otherwise it has to `resume`, whose count includes `flushed` lines.
+- A `resume` doesn't end the name's earlier connection, so both get the stream. Nor can it tell that a count is from before a replay or a trial, once the name has subscribed again.
+- The broker doesn't read from a connection while a send to it is blocked. A subscriber that publishes about 3.5 MB to itself without reading hangs, and is cut off after a minute.
+- Names and payloads may have Unicode's other spaces, controls and line breaks, such as U+0085, U+00A0 and U+2028. A client has to split only at ASCII's space and line feed.
 - A connection has at most one subscriber, and can still send any other command.
 - Each replay's list replaces the last one's, and also applies to what's published afterward.
-- A replay is refused if a pattern names a subscriber or a message but matches no liberty. `--off` can't be checked in that way.
+- A replay is refused if a pattern names a subscriber or a message but matches no liberty. `--off` and `--only` can't be checked in that way.
 - A replay cuts off a stream or a report that's still being sent. The stream ends with `replayed`, and the report with an error.
+- The same run and verdicts give the same trials.
+- A search knows only its own verdicts, since the client may have changed since an earlier one.
+- A search that ends at once still replays the run, so its subscribers are sent `replayed`.
+- While a search's result stands, the liberties of later messages are reported as `off`.
+- A trial's heading has the form of a result's: an `--only=` for each liberty that's taken, or else `--off=*:*:*`.
+- While a trial waits, input gets `error a search is going on` even if the run is full or memory is short. But a `subscribe` on a subscriber's connection gets its usual error.
+- A verdict takes effect when the next trial starts or the search ends. If a replay or another verdict gets there first, it gets `error no such trial`.
 - A full run refuses a flush only if nothing has been published since the last one.
 - If memory runs short before the run is full, the commands that a full run would refuse get `error out of memory`. That starts while there's still enough to flush what's held.
 - A connection whose first line looks like HTTP, as `subscribe ann HTTP/1.1` does, is closed with no reply.
