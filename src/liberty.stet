@@ -57,3 +57,21 @@ pub fn Liberty.matching_patterns(self) -> List<Pattern> {
     kind: if (parts & 4) == 0 { none } else { @oddity.kind },
   })
 }
+
+pub const every_liberty: Pattern = Pattern { subscriber: none, message_id: none, kind: none }
+
+// Says which liberties are off. If `only` is empty, it rules nothing out.
+pub data Switches { only: Set<Pattern> = Set(), off: Set<Pattern> = Set() }
+
+pub spec fn rules_out(switches: Switches, entry: Liberty) -> Bool {
+  (any pattern in switches.off { pattern.matches(entry) })
+    or not (switches.only.is_empty() or any pattern in switches.only { pattern.matches(entry) })
+}
+
+pub fn Switches.is_off(self, entry: Liberty) -> Bool {
+  claim result == rules_out(self, entry)
+
+  patterns = entry.matching_patterns()
+  is_wanted = @only.is_empty() or patterns.any(pattern => @only.has(pattern))
+  not is_wanted or patterns.any(pattern => @off.has(pattern))
+}

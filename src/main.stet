@@ -17,6 +17,7 @@ data Options {
   losses: Losses = :forbidden,  // whether a message may never come
   seed: u64 = 1,  // decides which liberties are taken
   off: List<Pattern>,  // switches off a liberty, such as ann:3:delay or *:*:drop
+  only: List<Pattern>,  // switches off every liberty that matches none of these
 }
 
 Options is cli.Cli {
@@ -24,13 +25,15 @@ Options is cli.Cli {
   duplicates as "--duplicates"
   losses as "--losses"
   off as "--off LIBERTY"
+  only as "--only LIBERTY"
 }
 
 // The exit code is 2 for a bad option, and 1 for any other failure.
 fn main() {
-  Options { listen: address, order, duplicates, losses, seed, off } = cli.read<Options>("broker")
+  Options { listen: address, order, duplicates, losses, seed, off, only } =
+    cli.read<Options>("broker")
   contract = Contract { order, duplicates, losses }
-  with Broker = shared_state.new(Run(contract, seed, off), Run.visit_tables) {
+  with Broker = shared_state.new(Run(contract, seed, off, only), Run.visit_tables) {
     has_listened = listener.serve(
       address.host,
       address.port,

@@ -132,6 +132,26 @@ test "a liberty can be switched off from the command line" with scenarios {
   })
 }
 
+// Shows each message by its id, and any other line as it is.
+fn outline(text: Str) -> Text {
+  text.lines().map(line => copy (line.strip_prefix("message ")?.cut(' ').0 else line)).join(" ")
+}
+
+const example_heading = "report --seed 9 --order key --duplicates unordered --losses allowed"
+
+test "--only holds through every replay, and more can be switched off" with scenarios {
+  with_server("{example_flags} --off *:*:echo --only ann:4:* --only *:*:drop", () => {
+    expect send("ann", "subscribe ann orders\n") == "ok\n"
+    publish_example()
+    expect outline(receive("ann")) == "2 3 4 4 flushed"
+    expect outline(send("second", "replay ann:1:drop\nsubscribe ann orders\n"))
+      == "ok ok 1 2 3 4 4 flushed"
+    expect send("shop", "report\n").lines()[0]
+      == "{example_heading} --only=ann:4:* --only=*:*:drop --off=*:*:echo --off=ann:1:drop"
+    expect outline(send("third", "replay\nsubscribe ann orders\n")) == "ok ok 2 3 4 4 flushed"
+  })
+}
+
 test "a replay ends a subscriber's connection, and a new one gets the new stream" with scenarios {
   with_server(example_flags, () => {
     expect send("ann", "subscribe ann orders\n") == "ok\n"
@@ -299,7 +319,7 @@ test "a report's heading says which liberties are off" with scenarios {
 test "a broker that's started from a report's heading gives the same stream and report"
     with scenarios {
   name = each("ann", "-a:b=c")
-  off = each("", "--off *:*:drop", "--off *:2:* --off={name}:3:*")
+  off = each("", "--off *:*:drop", "--off *:2:* --off={name}:3:*", "--only={name}:4:*")
   replays = each("replay", "replay *:*:*\nreplay *:*:delay *:*:stall", "replay {name}:*:*")
   var first = ""
   with_server("{example_flags} {off}", () => { first = replayed_example(name, replays) })

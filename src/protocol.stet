@@ -1,6 +1,6 @@
 // The lines that clients send and receive. README.md describes them.
 import ./contract { Contract }
-import ./liberty { Liberty, Pattern }
+import ./liberty { Liberty, Pattern, Switches }
 import ./message { Name, Post, max_name_size }
 import ./run { Event, Refusal }
 
@@ -88,13 +88,14 @@ pub fn event_line(event: Event) -> Text {
 }
 
 // The first line of a report, which has the options that repeat its run.
-pub fn report_heading(contract: Contract, seed: u64, off: Set<Pattern>) -> Text {
+pub fn report_heading(contract: Contract, seed: u64, switches: Switches) -> Text {
   order = contract.order.map(scope => " --order {scope}").join("")
   freedoms = "--duplicates {contract.duplicates.name} --losses {contract.losses.name}"
 
   // Without the `=`, a name that begins with a dash would be read as an option.
-  switches = off.map(pattern => " --off={pattern}").join("")
-  "report --seed {seed}{order} {freedoms}{switches}\n"
+  only = switches.only.map(pattern => " --only={pattern}").join("")
+  off = switches.off.map(pattern => " --off={pattern}").join("")
+  "report --seed {seed}{order} {freedoms}{only}{off}\n"
 }
 
 pub fn report_line(entry: Liberty) -> Text {

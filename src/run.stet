@@ -4,7 +4,7 @@ part run_rules
 import shared_state { Queue, Table, Visitor }
 import ./contract { Contract, promises_order }
 import ./journal { Journal }
-import ./liberty { Liberty, Pattern }
+import ./liberty { Liberty, Pattern, Switches, every_liberty }
 import ./message { Message, Name, Post }
 import ./oddity { Chooser, Deal, Oddity }
 import ./quota { Quota }
@@ -76,8 +76,8 @@ fn deliver(edit events: Journal<Event>, messages: [Message]) {
 pub type Run {
   pub readonly contract: Frozen<Contract>,
   pub readonly seed: u64,
-  always_off: Frozen<List<Pattern>>,
-  pub readonly off: Frozen<Set<Pattern>>,  // those, and the ones that the latest replay named
+  first_switches: Frozen<Switches>,
+  pub readonly switches: Frozen<Switches>,  // those, and the ones that the latest replay named
   pub readonly replay_count: Int = 0,
   limits: Quota,
   room: Quota,                           // what's left of those
@@ -101,26 +101,31 @@ pub type Run {
   }
   claim if @is_flushed { holds_nothing(@subscribers) }
   // With every liberty off, each message comes once, at once and in order.
-  claim if @off.value.has(every_liberty) { are_prompt(@subscribers) }
+  claim if @switches.off.has(every_liberty) { are_prompt(@subscribers) }
   claim every method { @contract == old @contract }
-  claim every method except [replay] { carries_on(old self, self) and identical(@off, old @off) }
+  claim every method except [replay] {
+    carries_on(old self, self) and identical(@switches, old @switches)
+  }
 
 pub fn Run.new(
   contract: Contract,
   seed: u64,
   off: [Pattern] = [],
+  only: [Pattern] = [],
   limits: Quota = quota.per_run,
 ) -> Run {
   claim result.contract.value == contract and result.published.is_empty()
-  claim every pattern: Pattern { result.off.value.has(pattern) == off.has(pattern) }
+  claim every pattern: Pattern { result.switches.off.has(pattern) == off.has(pattern) }
+  claim every pattern: Pattern { result.switches.only.has(pattern) == only.has(pattern) }
 
+  switches = Frozen.of(Switches { only: Set.of(only), off: Set.of(off) })
   Run {
-    contract: Frozen.of(contract),
+    contract: Frozen.of(copy contract),
     seed,
     limits,
     room: limits,
-    always_off: Frozen.of(copy off),
-    off: Frozen.of(Set.of(off)),
+    first_switches: switches,
+    switches,
   }
 }
 
@@ -237,7 +242,7 @@ pub fn Run.publish(edit self, post: Frozen<Post>) -> Int fails Refusal uses noth
   @message_count += 1
   message = Message { id: @message_count, post }
   @published = proof_only(@published + [message])
-  offer_to_all(edit @subscribers, edit @liberties, audience, message, @off.value)
+  offer_to_all(edit @subscribers, edit @liberties, audience, message, @switches.value)
   message.id
 }
 
@@ -247,7 +252,7 @@ fn offer_to_all(
   edit liberties: Journal<Liberty>,
   audience: [Name],
   message: Message,
-  off: Set<Pattern>,
+  switches: Switches,
 ) {
   proved require every name: Text { audience.count(each => each == name) <= 1 }
   proved require every name in audience {
@@ -255,16 +260,20 @@ fn offer_to_all(
   }
 
   claim are_offered(old subscribers, subscribers, audience, message)
-  claim if off.has(every_liberty) and are_prompt(old subscribers) { are_prompt(subscribers) }
+  claim if switches.off.has(every_liberty) and are_prompt(old subscribers) {
+    are_prompt(subscribers)
+  }
 
   var deal = Deal()
   for done, name in audience {
     invariant are_offered(old subscribers, subscribers, audience[..done], message)
-    invariant if off.has(every_liberty) and are_prompt(old subscribers) { are_prompt(subscribers) }
+    invariant if switches.off.has(every_liberty) and are_prompt(old subscribers) {
+      are_prompt(subscribers)
+    }
 
     edit subscriber = subscribers.at_to_edit(name)
     chosen = subscriber.chooser.choose(subscriber.stream.contract.value, edit deal)
-    taken = record(edit liberties, name, message.id, chosen, off)
+    taken = record(edit liberties, name, message.id, chosen, switches)
     subscriber.offer(message, oddity.to_plan(taken))
   }
 }
@@ -275,18 +284,18 @@ fn record(
   name: Name,
   message_id: Int,
   chosen: [Oddity],
-  off: Set<Pattern>,
+  switches: Switches,
 ) -> List<Oddity> {
   claim liberties.items
-    == old liberties.items + chosen.map(each => entry_for(name, message_id, each, off))
-  claim result == chosen.filter(each => not entry_for(name, message_id, each, off).is_off)
+    == old liberties.items + chosen.map(each => entry_for(name, message_id, each, switches))
+  claim result == chosen.filter(each => not entry_for(name, message_id, each, switches).is_off)
   claim every each in result { chosen.has(each) }
-  claim if off.has(every_liberty) { result.is_empty() }
+  claim if switches.off.has(every_liberty) { result.is_empty() }
 
   var taken = List<Oddity>()
   for each in chosen {
     var entry = Liberty { subscriber: name, message_id, oddity: each }
-    entry.is_off = entry.matching_patterns().any(pattern => off.has(pattern))
+    entry.is_off = switches.is_off(entry)
     if not entry.is_off { taken.push(each) }
     liberties.push(entry)
   }
@@ -353,14 +362,28 @@ fn flush_all(edit subscribers: Table<Text, Subscriber>) -> Int {
 pub fn Run.replay(edit self, off: [Pattern]) fails Refusal uses nothing {
   claim if succeeds {
     every pattern: Pattern {
-      @off.value.has(pattern) == (off.has(pattern) or (old @always_off).value.has(pattern))
+      @switches.off.has(pattern) == (off.has(pattern) or (old @first_switches).off.has(pattern))
     }
   }
 
+  claim if succeeds { @switches.only == (old @first_switches).only }
+
   if @first_unmatched(off) is some(pattern) { fail Refusal.no_such_liberty(pattern) }
 
-  var next = Run(@contract.value, @seed, @always_off.value, @limits)
-  next.off = Frozen.of(Set.of(@always_off.value + off))
+  var switches = copy @first_switches.value
+  switches.off.extend(off)
+  self = @replayed(switches)
+}
+
+// The run that the same input gives with these switches.
+fn Run.replayed(self, take switches: Switches) -> Run fails Refusal {
+  claim if succeeds {
+    result.contract == @contract and identical(result.switches.value, switches)
+  }
+
+  var next = Run(@contract.value, @seed, limits: @limits)
+  next.first_switches = @first_switches
+  next.switches = Frozen.of(switches)
   next.replay_count = @replay_count + 1
   @inputs.each(input => match input {
     :subscribe(name, topics) => next.add_subscriber(name, topics)
@@ -368,7 +391,7 @@ pub fn Run.replay(edit self, off: [Pattern]) fails Refusal uses nothing {
     :flush => _ = next.flush()
   })
 
-  self = next
+  next
 }
 
 // A typing mistake would switch nothing off, and so clear a liberty that's to blame. A pattern

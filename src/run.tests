@@ -255,6 +255,21 @@ test "switching liberties off keeps the others and the contract" (
   second.expect_true_report()
 }
 
+test "keeping only some liberties is like switching the others off" (
+  contract: Contract,
+  seed: u64,
+  steps: List<Step>,
+  bits: u8,
+) {
+  first = play(Run(contract, seed), steps).run
+  only = (first.some_liberty_ids(bits) + ["nobody:*:*"]).map(id => pattern(id))
+  off = first.some_liberty_ids(~bits).map(id => pattern(id))
+  kept = play(Run(contract, seed, only: only), steps)
+  expect kept.run.whole_report() == play(Run(contract, seed, off), steps).run.whole_report()
+  kept.expect_legal(contract)
+  kept.expect_true_report()
+}
+
 test "a replay, and what follows it, is like a new run with those liberties off" (
   contract: Contract,
   seed: u64,

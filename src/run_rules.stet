@@ -43,7 +43,7 @@ pub proof fn every_stream_obeys_the_contract(run: Run, name: Text) {
   }
 
   // With every liberty off, I have each of my messages once and in order, with no need of a flush.
-  claim if run.off.value.has(every_liberty) { got == owed(subscriber, run.published) }
+  claim if run.switches.off.has(every_liberty) { got == owed(subscriber, run.published) }
 
   stream.obeys_its_contract(subscriber.stream)
 }
@@ -166,12 +166,10 @@ spec fn are_released(
   }
 }
 
-const every_liberty: Pattern = Pattern { subscriber: none, message_id: none, kind: none }
-
-// A liberty is off just if one of the patterns matches it.
-spec fn entry_for(name: Name, message_id: Int, chosen: Oddity, off: Set<Pattern>) -> Liberty {
+// A liberty is off just if the switches rule it out.
+spec fn entry_for(name: Name, message_id: Int, chosen: Oddity, switches: Switches) -> Liberty {
   entry = Liberty { subscriber: name, message_id, oddity: chosen }
-  Liberty { ..entry, is_off: any pattern in off { pattern.matches(entry) } }
+  Liberty { ..entry, is_off: liberty.rules_out(switches, entry) }
 }
 
 // It has been sent each of its messages once, in order, and none is held.

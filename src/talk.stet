@@ -82,7 +82,7 @@ fn send_report(edit connection: listener.Connection) -> Int {
   (heading, count, replay_count) = shared_state.read(
     Broker,
     run => (
-      protocol.report_heading(run.contract.value, run.seed, run.off.value),
+      protocol.report_heading(run.contract.value, run.seed, run.switches.value),
       run.liberty_count(),
       run.replay_count,
     ),
