@@ -33,6 +33,10 @@ pub fn Journal.push(edit self, take item: T) {
   @queue.push_back(item)
 }
 
+pub fn Journal.at(self, index: Int) -> read T {
+  @queue.get(index) else panic("the index is out of range")
+}
+
 // Returns at most `count` of the items, leaving out the first `from`.
 pub fn Journal.page(self, from: Size, count: Size) -> List<T> {
   claim result.size == min(count, max(@items.size - from, 0))

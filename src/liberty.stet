@@ -13,6 +13,11 @@ pub fn Liberty.id(self) -> Text { "{@subscriber}:{@message_id}:{@oddity.kind.nam
 // A liberty's id, with none for each part that's a wildcard.
 pub data Pattern { subscriber: Text?, message_id: Int?, kind: Kind? }
 
+// The pattern that matches just this liberty.
+pub fn Liberty.pattern(self) -> Pattern {
+  Pattern { subscriber: @subscriber, message_id: @message_id, kind: @oddity.kind }
+}
+
 pub Pattern is Shown {
   fn text(self) -> Text {
     message_id = @message_id.map(id => "{id}") else wildcard
@@ -62,6 +67,12 @@ pub const every_liberty: Pattern = Pattern { subscriber: none, message_id: none,
 
 // Says which liberties are off. If `only` is empty, it rules nothing out.
 pub data Switches { only: Set<Pattern> = Set(), off: Set<Pattern> = Set() }
+
+// Switches off every liberty that matches none of these, even if there are none.
+pub fn only(patterns: [Pattern]) -> Switches {
+  if patterns.is_empty() { return Switches { off: Set.of([every_liberty]) } }
+  Switches { only: Set.of(patterns) }
+}
 
 pub spec fn rules_out(switches: Switches, entry: Liberty) -> Bool {
   (any pattern in switches.off { pattern.matches(entry) })

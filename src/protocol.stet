@@ -114,5 +114,8 @@ pub fn refusal_reason(refusal: Refusal) -> Text {
     :full => "the run is full"
     :out_of_memory => "out of memory"
     :replayed => "the run was replayed"
+    :not_flushed => "flush first"
+    :searching => "a search is going on"
+    :no_such_trial => "no such trial"
   }
 }

@@ -1,13 +1,16 @@
 // One run of the broker: all that it has been told, and all that it has done about it.
-part run_rules
+part run_rules, run_search
 
+import sha256 { Sha256 }
 import shared_state { Queue, Table, Visitor }
+import ./bisection { Verdict }
 import ./contract { Contract, promises_order }
 import ./journal { Journal }
 import ./liberty { Liberty, Pattern, Switches, every_liberty }
 import ./message { Message, Name, Post }
 import ./oddity { Chooser, Deal, Oddity }
 import ./quota { Quota }
+import ./search { Fingerprint, Search }
 import ./stream { Plan, Stream }
 
 // What a subscriber is sent.
@@ -22,6 +25,9 @@ pub type Refusal =
   | replayed
   | full
   | out_of_memory
+  | not_flushed
+  | searching
+  | no_such_trial
 
 // A command that deliveries depend on.
 type Input = subscribe(name: Name, topics: Frozen<Set<Text>>) | publish(Frozen<Post>) | flush
@@ -77,7 +83,8 @@ pub type Run {
   pub readonly contract: Frozen<Contract>,
   pub readonly seed: u64,
   first_switches: Frozen<Switches>,
-  pub readonly switches: Frozen<Switches>,  // those, and the ones that the latest replay named
+  pub readonly switches: Frozen<Switches>,  // as the latest replay, trial or result left them
+  search: Frozen<Search>? = none,           // the one whose trial is waiting
   pub readonly replay_count: Int = 0,
   limits: Quota,
   room: Quota,                           // what's left of those
@@ -165,6 +172,7 @@ pub fn Run.subscribe(edit self, name: Name, topics: Set<Text>) -> Cursor fails R
       and ((old @subscribers).has(name) or subscriber.missed == @published.size)
   }
 
+  if @is_searching() and not @subscribers.has(name) { fail Refusal.searching }
   if not @subscribers.has(name) { @add_subscriber(name, Frozen.of(topics)) }
   edit subscriber = @subscribers.at_to_edit(name)
   if subscriber.is_claimed { fail Refusal.name_taken }
@@ -235,6 +243,7 @@ pub fn Run.publish(edit self, post: Frozen<Post>) -> Int fails Refusal uses noth
     @published == old @published + [Message { id: result, post }]
   }
 
+  if @is_searching() { fail Refusal.searching }
   audience = copy (@audiences.get(post.topic) else [])
   @spend(Quota { steps: 1 + audience.size, bytes: post.value.size() })
   @inputs.push_back(:publish(post))
@@ -317,6 +326,8 @@ pub fn Run.flush(edit self) -> Int fails Refusal uses nothing {
   // Nothing is held afterward, even if it's refused.
   claim holds_nothing(@subscribers) and @published == old @published
 
+  if @is_searching() { fail Refusal.searching }
+
   // A flush that may have something to release is let through even if the run is full.
   need = Quota { steps: 1 + @subscribers.size() }
   if @is_flushed and not @room.covers(need) { fail Refusal.full }
@@ -358,7 +369,7 @@ fn flush_all(edit subscribers: Table<Text, Subscriber>) -> Int {
   count
 }
 
-// Starts over, and takes the same input again with these liberties off.
+// Starts over, and takes the same input again with these liberties off. It abandons a search.
 pub fn Run.replay(edit self, off: [Pattern]) fails Refusal uses nothing {
   claim if succeeds {
     every pattern: Pattern {

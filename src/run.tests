@@ -1,3 +1,4 @@
+import random
 import ./contract { Scope }
 import ./judge
 import ./oddity { Kind }
@@ -332,4 +333,96 @@ test "a command takes one step, and one more for each subscriber or topic that i
   expect run.room.steps == 94 - 3 - 2 - 1
   _ = run.flush()
   expect run.room.steps == 88 - 3
+}
+
+type Streams = List<List<List<Int>>>
+type FewSteps = List<Step> where it.size <= 16
+
+fn Run.streams(self) -> Streams {
+  @subscribers.keys().sorted().map(name => judge.ids_by_flush(@all_events(name)))
+}
+
+fn Run.taken(self) -> List<Liberty> { @whole_report().filter(entry => not entry.is_off) }
+
+// A copy of the run, after a `replay` that names every other liberty.
+fn Run.with_just(self, taken: [Liberty]) -> Run {
+  var run = copy self
+  others = @whole_report().filter(entry => not taken.has(entry))
+  run.replay(others.map(entry => pattern(entry.id())))
+  run
+}
+
+// Searches to the end. Returns the blamed liberties, and those that each trial took.
+fn search_all(
+  edit run: Run,
+  is_failure: fn(Run) -> Bool fails Refusal,
+) -> (List<Liberty>, List<List<Liberty>>) {
+  var progress = run.start_search(), trials = List<List<Liberty>>()
+  loop {
+    progress = match progress {
+      :found(blamed) => return (blamed, trials)
+      :unfinished(work) => run.carry_on(work)
+      :trial(number) => {
+        trials.push(run.taken())
+        expect number == trials.size
+        run.judge(number, if is_failure(run) { :fail } else { :pass })
+      }
+    }
+  }
+}
+
+test "whatever the verdicts, each trial is a new and legal replay, and the blame is borne out" (
+  contract: Contract,
+  seed: u64,
+  steps: FewSteps,
+  bits: u8,
+  whim: u64,
+) {
+  var played = play(Run(contract, seed), steps)
+  played.run.replay(played.run.some_liberty_ids(bits & (bits >> 1)).map(id => pattern(id)))
+  start = copy played.run
+  var has_failed = Map.of_pairs([(start.streams(), true)]), rng = random.new(whim)
+  odds = rng.between(2, 8)
+  (blamed, trials) = search_all(edit played.run, run => {
+    expect not has_failed.has(run.streams())
+    expect has_failed.size > 1 or run.taken() == []
+    replayed = start.with_just(run.taken())
+    expect run.streams() == replayed.streams() and run.whole_report() == replayed.whole_report()
+    Trial { run, posts: played.posts, owed: played.owed }.expect_legal(contract)
+    has_failed[run.streams()] = rng.below(odds) == 0
+    has_failed[run.streams()]
+  })
+
+  expect played.run.taken() == blamed
+  expect played.run.streams() == start.with_just(blamed).streams()
+  expect has_failed.get(played.run.streams()) == true
+  for left_out in blamed {
+    rest = blamed.filter(entry => entry != left_out)
+    expect has_failed.get(start.with_just(rest).streams()) == false
+  }
+
+  var again = copy start
+  expect search_all(edit again, run => has_failed[run.streams()]) == (blamed, trials)
+}
+
+test "an unfinished verdict changes nothing, and is refused if its trial has ended meanwhile" {
+  contract = Contract { order: [Scope { fields: [:topic] }], losses: :allowed }
+  var run = play(Run(contract, 9), List.filled(20, Step.publish(:a, :a, none, ""))).run
+  var progress = run.start_search(), waiting = 0, streams = run.streams()
+  while progress is :trial(number) {
+    (waiting, streams) = (number, run.streams())
+    progress = run.judge(number, :pass)
+  }
+
+  :unfinished(work) = copy progress else panic("delays change nothing here, so some streams recur")
+  expect run.streams() == streams
+  expect run.start_search() is :trial(number) and number == waiting
+  if each(true, false) {
+    run.replay([])
+  } else {
+    progress = run.judge(waiting, :fail)
+    while progress is :unfinished(other) { progress = run.carry_on(other) }
+  }
+
+  expect run.carry_on(work) fails :no_such_trial
 }
