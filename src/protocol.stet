@@ -1,4 +1,5 @@
 // The lines that clients send and receive. README.md describes them.
+import ./bisection { Verdict }
 import ./contract { Contract }
 import ./liberty { Liberty, Pattern, Switches }
 import ./message { Name, Post, max_name_size }
@@ -14,6 +15,8 @@ pub type Command =
   | flush
   | report
   | replay(off: List<Pattern>)
+  | search
+  | verdict(trial: Size, verdict: Verdict)
 
 pub type BadLine = not_text | unknown_command | bad_name | wildcard_name | usage(Text)
 
@@ -45,8 +48,13 @@ pub fn parse_command(line: [u8]) -> Command fails BadLine {
     ["resume", ..] => fail BadLine.usage("resume NAME COUNT")
     ["flush"] => :flush
     ["report"] => :report
-    ["flush", ..] | ["report", ..] => fail BadLine.usage(words[0])
+    ["search"] => :search
+    ["flush", ..] | ["report", ..] | ["search", ..] => fail BadLine.usage(words[0])
     ["replay", ..] => :replay(words[1..].map(word => parse_pattern(word)))
+    ["verdict", number, word]
+      if parse_count(number) is some(trial) and Verdict.from_name(word) is some(verdict) =>
+        :verdict(trial, verdict)
+    ["verdict", ..] => fail BadLine.usage("verdict N pass|fail")
     else => fail BadLine.unknown_command
   }
 }
@@ -99,9 +107,15 @@ pub fn report_heading(contract: Contract, seed: u64, switches: Switches) -> Text
 }
 
 pub fn report_line(entry: Liberty) -> Text {
+  liberty_line(if entry.is_off { "off" } else { "taken" }, entry)
+}
+
+pub fn blame_line(entry: Liberty) -> Text { liberty_line("blame", entry) }
+
+fn liberty_line(label: Str, entry: Liberty) -> Text {
   wait = if entry.oddity.wait > 0 { " wait={entry.oddity.wait}" } else { "" }
   copies = if entry.oddity.copies > 0 { " copies={entry.oddity.copies}" } else { "" }
-  "{if entry.is_off { "off" } else { "taken" }} {entry.id()}{wait}{copies}\n"
+  "{label} {entry.id()}{wait}{copies}\n"
 }
 
 pub fn refusal_reason(refusal: Refusal) -> Text {

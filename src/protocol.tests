@@ -29,6 +29,12 @@ test "a resume needs a count that's in range" {
   ) fails :usage(_)
 }
 
+test "a verdict needs a trial's number, and then pass or fail" {
+  expect parse_command("verdict 12 fail") == :verdict(12, :fail)
+  rest = each("", "1", "pass", "pass 1", "-1 pass", "x fail", "1 PASS", "1 maybe", "1 pass now")
+  expect parse_command("verdict {rest}") fails :usage(_)
+}
+
 test "a usage error gives the form of its command, however the line is spaced" {
   form = each(
     "flush",
@@ -37,12 +43,14 @@ test "a usage error gives the form of its command, however the line is spaced" {
     "subscribe NAME TOPIC...",
     "resume NAME COUNT",
     "replay [SUBSCRIBER:MESSAGE:KIND...]",
+    "search",
+    "verdict N pass|fail",
   )
   line = "{each("", " ", "\t")}{form.cut(' ').0}{each(" ", "  ", "\t")}now"
   expect parse_command(line) fails :usage(given) and given == form
 }
 
 test "no line makes the parser panic" (rest: List<u8>) {
-  verb = each("", "publish ", "subscribe ", "resume ann ", "replay ")
+  verb = each("", "publish ", "subscribe ", "resume ann ", "replay ", "verdict ", "verdict 1 ")
   _ = parse_command(concat([verb, rest])) catch _ { return }
 }

@@ -5,7 +5,7 @@ import tasks
 import server/config
 import server/listener
 import ./protocol { Command }
-import ./run { Cursor, Refusal, Run }
+import ./run { Cursor, Progress, Refusal, Run }
 
 const max_line_size = 1 << 20
 const page_size = 256                      // how many lines are read from the run at a time
@@ -124,6 +124,28 @@ fn run_command(
       change_run(command, run => run.replay(off))
       "ok"
     }
+    :search => finish_step(command, change_run(command, run => run.start_search()))
+    :verdict(trial, verdict) =>
+      finish_step(command, change_run(command, run => run.judge(trial, verdict)))
+  }
+}
+
+// Takes a search on to its next trial or its end, and returns the reply.
+fn finish_step(command: Command, take start: Progress) -> Text {
+  var progress = start
+  loop {
+    progress = match progress {
+      :trial(number) => return "ok trial {number}"
+      :found(blamed) => {
+        lines = blamed.map(entry => protocol.blame_line(entry))
+        return "{lines.join("")}ok found {blamed.size}"
+      }
+      :unfinished(work) => {
+        // Replays with no break between them could pass the listener's limit on CPU time.
+        if not tasks.yield_now() { fail listener.EndReason.draining }
+        change_run(command, run => run.carry_on(work))
+      }
+    }
   }
 }
 
@@ -135,11 +157,13 @@ fn has_memory_for(command: Command) -> Bool {
 // A command that adds to the run has to leave enough memory for a flush. This is none for those
 // that get at what the run has already accepted, since they're always tried.
 fn memory_needed(run: Run, command: Command) -> Int? {
+  if run.is_searching() { return none }  // Nothing can be added.
   growth = match command {
     :publish(post) => post.size()
     :subscribe(name, topics) if not run.has_subscriber(name) => topics.size * memory_per_topic
     :flush if run.is_flushed => 0
     :subscribe(_, _) | :flush | :resume(_, _) | :report | :replay(_) => return none
+    :search | :verdict(_, _) => return none
   }
 
   growth + run.flush_memory()
@@ -166,7 +190,7 @@ fn change_run<R: Copy + Owned>(
 fn wake_subscribers(run: Run, command: Command, edit tx: Tx) {
   names = match command {
     :publish(post) => run.audience(post.topic)
-    :flush | :replay(_) => run.subscriber_names()
+    :flush | :replay(_) | :search | :verdict(_, _) => run.subscriber_names()
     :subscribe(_, _) | :resume(_, _) | :report => return
   }
 

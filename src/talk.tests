@@ -22,6 +22,8 @@ fn apply(edit run: Run, command: Command) -> Refusal? {
     :subscribe(name, topics) => _ = run.subscribe(name, topics)
     :flush => _ = run.flush()
     :replay(off) => run.replay(off)
+    :search => _ = run.start_search()
+    :verdict(trial, verdict) => _ = run.judge(trial, verdict)
     :resume(_, _) | :report => {}
   } catch refusal {
     return refusal
