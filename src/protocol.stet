@@ -95,15 +95,17 @@ pub fn event_line(event: Event) -> Text {
   "message {message.id} {post.publisher} {post.topic} {key}{gap}{post.payload}\n"
 }
 
-// The first line of a report, which has the options that repeat its run.
-pub fn report_heading(contract: Contract, seed: u64, switches: Switches) -> Text {
+// The first line of a report has the options that repeat its run. It's written in pieces, since a
+// trial's may name most of the run's liberties.
+pub fn write_heading<E>(contract: Contract, seed: u64, switches: Switches, write: fn(Str) fails E) {
   order = contract.order.map(scope => " --order {scope}").join("")
   freedoms = "--duplicates {contract.duplicates.name} --losses {contract.losses.name}"
+  write("report --seed {seed}{order} {freedoms}")
 
   // Without the `=`, a name that begins with a dash would be read as an option.
-  only = switches.only.map(pattern => " --only={pattern}").join("")
-  off = switches.off.map(pattern => " --off={pattern}").join("")
-  "report --seed {seed}{order} {freedoms}{only}{off}\n"
+  for pattern in switches.only { write(" --only={pattern}") }
+  for pattern in switches.off { write(" --off={pattern}") }
+  write("\n")
 }
 
 pub fn report_line(entry: Liberty) -> Text {

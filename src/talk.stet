@@ -79,15 +79,17 @@ fn send_events(edit connection: listener.Connection, edit cursor: Cursor) {
 
 // Sends the report as it is now, whatever is published meanwhile. Returns how many entries it has.
 fn send_report(edit connection: listener.Connection) -> Int {
-  (heading, count, replay_count) = shared_state.read(
+  (contract, seed, switches, count, replay_count) = shared_state.read(
     Broker,
-    run => (
-      protocol.report_heading(run.contract.value, run.seed, run.switches.value),
-      run.liberty_count(),
-      run.replay_count,
-    ),
+    run => (run.contract, run.seed, run.switches, run.liberty_count(), run.replay_count),
   )
-  connection.send(heading)
+  var output = ""
+  protocol.write_heading(contract.value, seed, switches.value, piece => {
+    output.add(piece)
+    if output.size >= send_size { connection.send(replace(edit output, "")) }
+  })
+
+  connection.send(output)
   for from in 0..count by page_size {
     entries = shared_state.read(Broker, run => {
       if run.replay_count != replay_count { fail Refusal.replayed }

@@ -6,13 +6,14 @@ import streams
 import unix
 
 pub const max_line_size = 1 << 20
+const max_heading_size = 32 << 20
 
 pub type Client { pub socket: net.Conn, lines: streams.LineReader }
 
 pub fn Client.new(port: net.Port) -> Client {
   Client {
     socket: net.connect("127.0.0.1", port),
-    lines: streams.LineReader.new_fail_fast(2 * max_line_size),
+    lines: streams.LineReader.new_fail_fast(max_heading_size),
   }
 }
 
@@ -34,6 +35,19 @@ pub fn Client.receive_ids(edit self) -> List<Int> {
     if line == "flushed" { return ids }
     ids.push(line.split(' ').get(1)?.to_int() else panic("a line isn't a message"))
   }
+}
+
+// Returns the lines of a reply, up to the one that begins with `ok` or `error`.
+pub fn Client.ask_all(edit self, command: Str) -> List<Text> {
+  var lines: List<Text> = [@ask(command)]
+  while lines[lines.size - 1].cut(' ').0 is not "ok" | "error" { lines.push(@receive()) }
+  lines
+}
+
+pub fn first_stream(port: net.Port, command: Str) -> List<Int> {
+  var client = Client(port)
+  ensure(client.ask(command) == "ok", "a subscriber can get its stream")
+  client.receive_ids()
 }
 
 pub fn ensure(holds: Bool, rule: Str) {

@@ -1,8 +1,9 @@
 // Checks the built broker when its memory runs short before its run is full.
 import net
-import ./harness { Client, ensure, ids_up_to, with_broker }
+import ./harness { Client, ensure, first_stream, ids_up_to, with_broker }
 
 const refusal = "error out of memory"
+const search_steps = 4
 
 // Ways to fill the memory. Under `--order topic`, a stalled message holds all that follow it.
 table Load       | subscribers: Int | payload_size: Size | flags: Str {
@@ -40,12 +41,6 @@ fn ensure_flush_releases(port: net.Port, count: Size) {
   ensure(Set.of(client.receive_ids()) == Set.of(ids_up_to(count)), "it gets every message")
 }
 
-fn first_stream(port: net.Port, command: Str) -> List<Int> {
-  var client = Client(port)
-  ensure(client.ask(command) == "ok", "a subscriber can get its stream")
-  client.receive_ids()
-}
-
 // Whether a replay fits depends on the load, so either answer is right if the run bears it out.
 fn ensure_replay_is_answered(port: net.Port, count: Size) {
   stream = first_stream(port, "resume s0 0")
@@ -58,6 +53,58 @@ fn ensure_replay_is_answered(port: net.Port, count: Size) {
   ensure(reply == refusal, "a replay that doesn't fit is refused")
   ensure(shop.ask("resume s0 0") == "ok", "the connection carries on")
   ensure(shop.receive_ids() == stream, "a refused replay changes nothing")
+}
+
+// Takes a few steps, and returns how many of them fitted. It leaves any trial waiting.
+fn ensure_search_is_answered(port: net.Port) -> Int {
+  var shop = Client(port)
+  for waiting in 0..search_steps {
+    (stream, report) = (first_stream(port, "resume s0 0"), shop.ask_all("report"))
+    reply = shop.ask(if waiting == 0 { "search" } else { "verdict {waiting} pass" })
+    if reply == "ok trial {waiting + 1}" {
+      _ = first_stream(port, "subscribe s0 t")
+      ensure(shop.ask("publish shop t k") == "error a search is going on", "a trial takes no input")
+      continue
+    }
+
+    ensure(reply == refusal, "a step that doesn't fit is refused")
+    ensure(first_stream(port, "resume s0 0") == stream, "a refused step leaves the stream")
+    ensure(shop.ask_all("report") == report, "a refused step leaves the report")
+    if waiting == 0 {
+      ensure(shop.ask("verdict 1 pass") == "error no such trial", "no search has begun")
+    } else {
+      ensure(shop.ask("search") == "ok trial {waiting}", "the trial is still waiting")
+    }
+
+    return waiting
+  }
+
+  search_steps
+}
+
+// Later trials take more liberties, and so more memory. The run grows until one of them is refused.
+fn try_growing_search(port: net.Port) {
+  subscribe_many(port, 100)
+  var shop = Client(port)
+  loop {
+    for _ in 0..20 { _ = shop.ask("publish shop t k") }
+    _ = shop.ask("flush")
+    steps = ensure_search_is_answered(port)
+    if steps < search_steps {
+      return ensure(steps > 0, "a verdict is refused before a search is")
+    }
+
+    ensure(shop.ask("replay") == "ok", "a search can be abandoned")
+    _ = first_stream(port, "subscribe s0 t")
+  }
+}
+
+fn try_search_of_load(port: net.Port, load: Load) {
+  subscribe_many(port, load.subscribers)
+  var shop = Client(port)
+  _ = publish_until_refused(edit shop, load.payload_size)
+  _ = shop.ask("flush")
+  _ = ensure_search_is_answered(port)
 }
 
 fn try_load(port: net.Port, load: Load) {
@@ -112,10 +159,12 @@ fn try_too_many_connections(port: net.Port) {
 
 fn main() {
   with_broker("", "32M", try_too_many_connections)
+  with_broker("--duplicates unordered", "32M", try_growing_search)
   limits: List<Setting> = ["32M", "48M"]
   for memory in limits {
     for load in Load.all {
       with_broker(load.flags, memory, port => try_load(port, load))
+      with_broker("{load.flags} --losses allowed", memory, port => try_search_of_load(port, load))
     }
 
     with_broker("--order topic", memory, try_late_subscribers)
