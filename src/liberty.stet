@@ -70,6 +70,10 @@ pub data Switches { only: Set<Pattern> = Set(), off: Set<Pattern> = Set() }
 
 // Switches off every liberty that matches none of these, even if there are none.
 pub fn only(patterns: [Pattern]) -> Switches {
+  claim every entry: Liberty {
+    rules_out(result, entry) == not any pattern in patterns { pattern.matches(entry) }
+  }
+
   if patterns.is_empty() { return Switches { off: Set.of([every_liberty]) } }
   Switches { only: Set.of(patterns) }
 }

@@ -107,11 +107,14 @@ pub type Run {
     }
   }
   claim if @is_flushed { holds_nothing(@subscribers) }
+  claim if @search is not none { @is_flushed }
   // With every liberty off, each message comes once, at once and in order.
   claim if @switches.off.has(every_liberty) { are_prompt(@subscribers) }
   claim every method { @contract == old @contract }
-  claim every method except [replay] {
-    carries_on(old self, self) and identical(@switches, old @switches)
+  claim every method except [replay, start_search, judge, carry_on, advance] {
+    carries_on(old self, self)
+      and identical(@switches, old @switches)
+      and identical(@search, old @search)
   }
 
 pub fn Run.new(
@@ -164,6 +167,10 @@ fn Run.spend(edit self, need: Quota) {
 // since a client that reconnected would otherwise get its messages twice.
 pub fn Run.subscribe(edit self, name: Name, topics: Set<Text>) -> Cursor fails Refusal
     uses nothing {
+  claim if old @search is not none and not (old @subscribers).has(name) {
+    fails :searching and identical(self, old self)
+  }
+
   claim if succeeds {
     result.name == name
       and result.position == 0
@@ -239,6 +246,7 @@ fn join(edit audiences: Table<Text, List<Name>>, topic: Text, name: Name) {
 
 // Returns the new message's id.
 pub fn Run.publish(edit self, post: Frozen<Post>) -> Int fails Refusal uses nothing {
+  claim if old @search is not none { fails :searching and identical(self, old self) }
   claim if succeeds {
     @published == old @published + [Message { id: result, post }]
   }
@@ -323,6 +331,8 @@ pub fn Run.flush(edit self) -> Int fails Refusal uses nothing {
     }
   }
 
+  claim if old @search is not none { fails :searching and identical(self, old self) }
+
   // Nothing is held afterward, even if it's refused.
   claim holds_nothing(@subscribers) and @published == old @published
 
@@ -377,6 +387,7 @@ pub fn Run.replay(edit self, off: [Pattern]) fails Refusal uses nothing {
     }
   }
 
+  claim if fails { identical(self, old self) } else { @search is none }
   claim if succeeds { @switches.only == (old @first_switches).only }
 
   if @first_unmatched(off) is some(pattern) { fail Refusal.no_such_liberty(pattern) }
@@ -389,7 +400,9 @@ pub fn Run.replay(edit self, off: [Pattern]) fails Refusal uses nothing {
 // The run that the same input gives with these switches.
 fn Run.replayed(self, take switches: Switches) -> Run fails Refusal {
   claim if succeeds {
-    result.contract == @contract and identical(result.switches.value, switches)
+    result.contract == @contract
+      and identical(result.switches.value, switches)
+      and result.search is none
   }
 
   var next = Run(@contract.value, @seed, limits: @limits)

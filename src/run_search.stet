@@ -38,11 +38,14 @@ pub fn Run.carry_on(edit self, work: Unfinished) -> Progress fails Refusal uses 
 }
 
 fn Run.advance(edit self, take current: Search) -> Progress fails Refusal {
+  claim if fails or result is :unfinished(_) { identical(self, old self) }
+
   places = current.wanted()
   var next = @replayed(liberty.only(places.map(place => @liberties.at(place).pattern())))
   if not current.is_over() { current.consider(next.fingerprint()) }
 
   if current.is_waiting() {
+    if not next.is_flushed { panic("a search begins after a flush, and takes no input") }
     trial = current.trial_count
     next.search = Frozen.of(current)
     self = next
