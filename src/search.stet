@@ -58,6 +58,7 @@ pub proof fn the_blame_is_borne_out(search: Search) {
     }
   }
 
+  // The bisection has had those answers, and each came from a verdict on a replay's streams.
   bisection.ends_with_each_needed(search.bisection)
 }
 
