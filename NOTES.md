@@ -1,17 +1,19 @@
 # Notes
 
 ## Open questions about the spec
-None.
+- Should `flush TOPIC` release messages of other topics? Order per `key` or `publisher` reaches across topics, so one of them may have to come before a message of TOPIC. Rules 1 and 9 can then both hold only if it's released too, or the command is refused. For now it's released, and counted in the reply.
 
 ## Rules that must always hold
 1. I never get messages out of an order that the contract promises.
 2. I get only messages that were published to my topics, and none twice unless the contract allows duplicates.
-3. After a flush nothing is held back, and I have every message unless the contract allows losses.
+3. After a plain `flush` nothing is held back, and I have every message unless the contract allows losses.
 4. The same seed and the same ordered input give me the same deliveries, in later versions of the broker too.
 5. The report lists every liberty taken: with all of them switched off, I get each message once, at once and in order.
 6. Switching a liberty off leaves the others as they were, and the contract still holds.
 7. Whatever verdicts I give, a search ends. The blamed liberties alone give streams that failed, and leaving out any one of them gives streams that I passed.
 8. Every trial's streams obey the contract, and are those of a replay with the same liberties off.
+9. Once I've read `flushed TOPIC`, nothing that was published to that topic before the command is still to come, not even a copy.
+10. A run that never uses `flush TOPIC` gives the same deliveries and report as it did before there was such a command.
 
 ## Other rules
 - Order per `key` reaches across topics, and order per `topic+key` doesn't.
@@ -24,8 +26,11 @@ None.
 - Messages without a key aren't ordered by any scope that has `key`.
 - A copy looks just like the first delivery.
 - A loss is decided when the message is published, so a flush loses nothing. A liberty is reported from then too, even if it turns out to change no order.
+- `flush TOPIC` releases a delivery of another topic only if the contract puts it ahead of one that's released. So an `unordered` copy of such a message stays held.
+- What `flush TOPIC` leaves held comes when it would have, even if it was only waiting behind a message that has now gone. Later messages don't wait for one that has gone.
+- A TOPIC that's too long or has a control character gets `flush`'s usage error, which closes the connection like any other. A line that isn't UTF-8, or has a carriage return inside it, gets its usual error.
 - A subscriber's stream goes on growing while its client is slow or away. A client that closes its sending side counts as away.
-- A name can subscribe once, and once more after each replay. Otherwise it has to `resume`, whose count includes `flushed` lines.
+- A name can subscribe once, and once more after each replay. Otherwise it has to `resume`, whose count includes `flushed` and `flushed TOPIC` lines.
 - A `resume` doesn't end the name's earlier connection, so both get the stream. Nor can it tell that a count is from before a replay or a trial, once the name has subscribed again.
 - The broker doesn't read from a connection while a send to it is blocked. A subscriber that publishes about 3.5 MB to itself without reading hangs, and is cut off after a minute.
 - Names and payloads may have Unicode's other spaces, controls and line breaks, such as U+0085, U+00A0 and U+2028. A client has to split only at ASCII's space and line feed.
@@ -40,7 +45,7 @@ None.
 - A trial's heading has the form of a result's: an `--only=` for each liberty that's taken, or else `--off=*:*:*`.
 - While a trial waits, input gets `error a search is going on` even if the run is full or memory is short. But a `subscribe` on a subscriber's connection gets its usual error.
 - A verdict takes effect when the next trial starts or the search ends. If a replay or another verdict gets there first, it gets `error no such trial`.
-- A full run refuses a flush only if nothing has been published since the last one.
+- A full run refuses a plain `flush` only if nothing has been published since the last plain one. It refuses `flush TOPIC` as it would a publish.
 - If memory runs short before the run is full, the commands that a full run would refuse get `error out of memory`. That starts while there's still enough to flush what's held.
 - A connection whose first line looks like HTTP, as `subscribe ann HTTP/1.1` does, is closed with no reply.
 - A connection has a minute to send its first command, and can then be idle for any time between commands.
