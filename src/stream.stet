@@ -5,7 +5,7 @@
 part stream_rules
 
 import ./contract { Contract, promises_order }
-import ./message { Message }
+import ./message { Message, Name }
 
 pub const max_wait = 1024
 
@@ -28,6 +28,12 @@ data Delivery {
   message: Message,
   due: Int,  // It goes out just ahead of the offer that has this number.
   is_copy: Bool,
+}
+
+// Whether a message that was published later has to come after this delivery.
+fn Delivery.blocks(self, later: Message, contract: Contract) -> Bool {
+  is_free = @is_copy and contract.duplicates is :unordered
+  not is_free and contract.orders(@message.post.value, later.post.value)
 }
 
 pub type Stream {
@@ -88,6 +94,34 @@ pub fn Stream.flush(edit self) -> List<Message> {
   @release(@held.size)
 }
 
+// Returns the topic's held deliveries, and those that the contract puts ahead of them. The rest are
+// due when they were.
+pub fn Stream.flush_topic(edit self, topic: Name) -> List<Message> {
+  (going, staying) = split_for_topic(@contract.value, @held, topic)
+  @held = going + staying
+  @release(going.size)
+}
+
+// Returns the deliveries that have to go for none of the topic's to be left, and then the others.
+// Each part keeps its order.
+fn split_for_topic(
+  contract: Contract,
+  held: [Delivery],
+  topic: Name,
+) -> (List<Delivery>, List<Delivery>) {
+  // A delivery can only block those behind it, so one pass from the back finds whole chains.
+  var going = List<Delivery>(), staying = List<Delivery>()
+  for delivery in reverse held {
+    is_needed = delivery.message.post.topic == topic or going.any(later => {
+      delivery.message.id < later.message.id and delivery.blocks(later.message, contract)
+    })
+
+    if is_needed { going.push(delivery) } else { staying.push(delivery) }
+  }
+
+  (going.reversed(), staying.reversed())
+}
+
 // Returns the message's place. It's due later than was wanted if it has to follow another.
 fn Stream.hold_first(edit self, message: Message, wanted: Int) -> Int {
   proved require message.id > @last_id
@@ -123,11 +157,7 @@ fn Stream.first_legal_place(self, message: Message) -> Int {
   claim 0 <= result <= @held.size
   claim every at in result..@held.size { may_overtake(@contract.value, message, @held[at]) }
 
-  blocker = @held.find_last_where(other => {
-    is_free = other.is_copy and @contract.duplicates is :unordered
-    not is_free and @contract.value.orders(other.message.post.value, message.post.value)
-  }) else return 0
-
+  blocker = @held.find_last_where(other => other.blocks(message, @contract.value)) else return 0
   blocker + 1
 }
 
