@@ -2,7 +2,7 @@
 import ./bisection { Verdict }
 import ./contract { Contract }
 import ./liberty { Liberty, Pattern, Switches }
-import ./message { Name, Post, max_name_size }
+import ./message { Message, Name, Post, max_name_size }
 import ./run { Event, Refusal }
 
 const no_key = "-"
@@ -88,7 +88,14 @@ fn parse_post(arguments: Str) -> Post {
 }
 
 pub fn event_line(event: Event) -> Text {
-  :message(message) = event else return "flushed\n"
+  match event {
+    :message(message) => message_line(message)
+    :flushed => "flushed\n"
+    :flushed_topic(topic) => "flushed {topic.value}\n"
+  }
+}
+
+fn message_line(message: Message) -> Text {
   post = message.post
   gap = if post.payload.is_empty() { "" } else { " " }
   key = post.key else no_key

@@ -14,7 +14,7 @@ import ./search { Fingerprint, Search }
 import ./stream { Plan, Stream }
 
 // What a subscriber is sent.
-pub type Event = message(Message) | flushed
+pub type Event = message(Message) | flushed | flushed_topic(Frozen<Name>)
 
 pub type Refusal =
   | name_taken
@@ -30,7 +30,11 @@ pub type Refusal =
   | no_such_trial
 
 // A command that deliveries depend on.
-type Input = subscribe(name: Name, topics: Frozen<Set<Text>>) | publish(Frozen<Post>) | flush
+type Input =
+  | subscribe(name: Name, topics: Frozen<Set<Text>>)
+  | publish(Frozen<Post>)
+  | flush
+  | flush_topic(Frozen<Name>)
 
 // How far a reader has got in a subscriber's stream. A replay makes it stale.
 pub data Cursor { name: Name, replay_count: Int, position: Int }
@@ -68,6 +72,14 @@ fn Subscriber.flush(edit self) -> Size {
   released.size
 }
 
+// Returns how many deliveries it released.
+fn Subscriber.flush_topic(edit self, topic: Frozen<Name>) -> Size {
+  released = @stream.flush_topic(topic.value)
+  deliver(edit @events, released)
+  @events.push(:flushed_topic(topic))
+  released.size
+}
+
 // In bytes, with some to spare. A change copies the subscriber with all that it holds, and then
 // each held delivery becomes an event, which may make the journal double its storage.
 fn Subscriber.flush_memory(self) -> Int { 2048 + 320 * @stream.held_count() + 64 * @events.size() }
@@ -88,7 +100,7 @@ pub type Run {
   pub readonly replay_count: Int = 0,
   limits: Quota,
   room: Quota,                           // what's left of those
-  pub readonly is_flushed: Bool = true,  // whether nothing has been published since the last flush
+  pub readonly is_flushed: Bool = true,  // whether a plain flush has followed every publish
   inputs: Queue<Input> = Queue(),
   message_count: Int = 0,
   published: ProofOnly<List<Message>> = proof_only([]),
@@ -379,6 +391,25 @@ fn flush_all(edit subscribers: Table<Text, Subscriber>) -> Int {
   count
 }
 
+// Releases what's held of one topic, and returns how many deliveries that took.
+pub fn Run.flush_topic(edit self, topic: Frozen<Name>) -> Int fails Refusal uses nothing {
+  if @is_searching() { fail Refusal.searching }
+  audience = copy (@audiences.get(topic.value) else [])
+  @spend(Quota { steps: 1 + audience.size, bytes: topic.value.size })
+  @inputs.push_back(:flush_topic(topic))
+  flush_audience(edit @subscribers, audience, topic)
+}
+
+fn flush_audience(
+  edit subscribers: Table<Text, Subscriber>,
+  audience: [Name],
+  topic: Frozen<Name>,
+) -> Int {
+  var count = 0
+  for name in audience { count += subscribers.at_to_edit(name).flush_topic(topic) }
+  count
+}
+
 // Starts over, and takes the same input again with these liberties off. It abandons a search.
 pub fn Run.replay(edit self, off: [Pattern]) fails Refusal uses nothing {
   claim if succeeds {
@@ -413,6 +444,7 @@ fn Run.replayed(self, take switches: Switches) -> Run fails Refusal {
     :subscribe(name, topics) => next.add_subscriber(name, topics)
     :publish(post) => _ = next.publish(post)
     :flush => _ = next.flush()
+    :flush_topic(topic) => _ = next.flush_topic(topic)
   })
 
   next

@@ -333,6 +333,38 @@ test "a command takes one step, and one more for each subscriber or topic that i
   expect run.room.steps == 94 - 3 - 2 - 1
   _ = run.flush()
   expect run.room.steps == 88 - 3
+  for topic in ["a", "b", "z"] { _ = run.flush_topic(Frozen.of(topic)) }
+  expect run.room.steps == 85 - 3 - 2 - 1
+}
+
+test "a topic's flush needs room for its steps and its name, or it changes nothing" {
+  limits = each(Quota { ..quota.per_run, steps: 5 }, Quota { ..quota.per_run, bytes: 15 })
+  var run = Run(Contract {}, 1, limits: limits)
+  _ = run.subscribe("ann", Set.of(["mail"]))
+  _ = run.publish(Frozen.of(Post { publisher: "p", topic: "mail", key: none, payload: "" }))
+
+  // There's one step left, or three bytes.
+  expect run.flush_topic(Frozen.of("mail")) fails :full
+  expect run.all_events("ann") == []
+  expect run.flush_topic(Frozen.of("ads")) == 0
+  expect run.flush_topic(Frozen.of("a")) fails :full
+  run.replay([])
+  expect run.flush() == 1
+}
+
+test "a topic's flush reaches just its subscribers, and a replay repeats it in its place" {
+  var run = Run(Contract {}, 1)
+  _ = run.subscribe("ann", Set.of(["mail"]))
+  _ = run.subscribe("bob", Set.of(["ads"]))
+  post = Frozen.of(Post { publisher: "p", topic: "mail", key: none, payload: "" })
+  mail = Frozen.of(post.topic)
+  _ = run.publish(post)
+  expect run.flush_topic(mail) == 1
+  _ = run.subscribe("cy", Set.of(["mail"]))
+
+  if each(false, true) { run.replay([]) }
+  expect run.all_events("ann") == [:message(Message { id: 1, post }), :flushed_topic(mail)]
+  expect run.all_events("bob") == [] and run.all_events("cy") == []
 }
 
 type Streams = List<List<List<Int>>>

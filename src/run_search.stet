@@ -58,7 +58,8 @@ fn Run.advance(edit self, take current: Search) -> Progress fails Refusal {
   }
 }
 
-// A message's id settles the rest of its line, and no id is 0.
+// A message's id settles the rest of its line, and no id is 0. Flushes needn't be told apart, since
+// every replay has the same ones in the same order.
 fn Run.fingerprint(self) -> Fingerprint {
   var hash = Sha256()
   for name in @subscribers.keys().sorted() {
