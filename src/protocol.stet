@@ -13,6 +13,7 @@ pub type Command =
   | subscribe(name: Name, topics: Set<Text>)
   | resume(name: Name, position: Size)
   | flush
+  | flush_topic(Name)
   | report
   | replay(off: List<Pattern>)
   | search
@@ -47,9 +48,11 @@ pub fn parse_command(line: [u8]) -> Command fails BadLine {
     ["resume", name, count] if parse_count(count) is some(size) => :resume(parse_name(name), size)
     ["resume", ..] => fail BadLine.usage("resume NAME COUNT")
     ["flush"] => :flush
+    ["flush", word] if Name.of(word) is some(topic) => :flush_topic(topic)
+    ["flush", ..] => fail BadLine.usage("flush [TOPIC]")
     ["report"] => :report
     ["search"] => :search
-    ["flush", ..] | ["report", ..] | ["search", ..] => fail BadLine.usage(words[0])
+    ["report", ..] | ["search", ..] => fail BadLine.usage(words[0])
     ["replay", ..] => :replay(words[1..].map(word => parse_pattern(word)))
     ["verdict", number, word]
       if parse_count(number) is some(trial) and Verdict.from_name(word) is some(verdict) =>

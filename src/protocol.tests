@@ -35,9 +35,18 @@ test "a verdict needs a trial's number, and then pass or fail" {
   expect parse_command("verdict {rest}") fails :usage(_)
 }
 
+test "a flush may name one topic, which has to be a name" {
+  topic = each("mail", "*", "-", "thé", "t".repeat(255))
+  expect parse_command("flush {topic}") == :flush_topic(topic)
+  expect parse_command("flush ") == :flush
+
+  rest = each("orders mail", "or\tders", "a\u{1}", "\u{7f}", "t".repeat(256))
+  expect parse_command("flush {rest}") fails :usage("flush [TOPIC]")
+}
+
 test "a usage error gives the form of its command, however the line is spaced" {
   form = each(
-    "flush",
+    "flush [TOPIC]",
     "report",
     "publish PUBLISHER TOPIC KEY [PAYLOAD]",
     "subscribe NAME TOPIC...",
@@ -46,11 +55,14 @@ test "a usage error gives the form of its command, however the line is spaced" {
     "search",
     "verdict N pass|fail",
   )
-  line = "{each("", " ", "\t")}{form.cut(' ').0}{each(" ", "  ", "\t")}now"
+  verb = form.cut(' ').0
+  rest = if verb == "flush" { "right now" } else { "now" }
+  line = "{each("", " ", "\t")}{verb}{each(" ", "  ", "\t")}{rest}"
   expect parse_command(line) fails :usage(given) and given == form
 }
 
 test "no line makes the parser panic" (rest: List<u8>) {
-  verb = each("", "publish ", "subscribe ", "resume ann ", "replay ", "verdict ", "verdict 1 ")
+  verb =
+    each("", "publish ", "subscribe ", "resume ann ", "flush ", "replay ", "verdict ", "verdict 1 ")
   _ = parse_command(concat([verb, rest])) catch _ { return }
 }

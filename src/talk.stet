@@ -111,6 +111,7 @@ fn run_command(
   match command {
     :publish(post) => "ok {change_run(command, run => run.publish(Frozen.of(post)))}"
     :flush => "ok {change_run(command, run => run.flush())}"
+    :flush_topic(topic) => "ok {change_run(command, run => run.flush_topic(Frozen.of(topic)))}"
     :report => "ok {send_report(edit connection)}"
     :subscribe(_, _) | :resume(_, _) if cursor is not none =>
       "error this connection already has a subscriber"
@@ -162,6 +163,7 @@ fn memory_needed(run: Run, command: Command) -> Int? {
   if run.is_searching() { return none }  // Nothing can be added.
   growth = match command {
     :publish(post) => post.size()
+    :flush_topic(topic) => topic.size
     :subscribe(name, topics) if not run.has_subscriber(name) => topics.size * memory_per_topic
     :flush if run.is_flushed => 0
     :subscribe(_, _) | :flush | :resume(_, _) | :report | :replay(_) => return none
@@ -192,6 +194,7 @@ fn change_run<R: Copy + Owned>(
 fn wake_subscribers(run: Run, command: Command, edit tx: Tx) {
   names = match command {
     :publish(post) => run.audience(post.topic)
+    :flush_topic(topic) => run.audience(topic)
     :flush | :replay(_) | :search | :verdict(_, _) => run.subscriber_names()
     :subscribe(_, _) | :resume(_, _) | :report => return
   }

@@ -3,7 +3,14 @@ import ./message { Post }
 import ./quota { Quota }
 
 type Pick = a | b
-type Step = publish(topic: Pick) | subscribe(name: Pick, topic: Pick) | flush | replay
+
+type Step =
+  | publish(topic: Pick)
+  | subscribe(name: Pick, topic: Pick)
+  | flush
+  | flush_topic(Pick)
+  | replay
+
 type Steps = List<Step> where it.size <= 20
 
 fn Step.command(self) -> Command {
@@ -11,6 +18,7 @@ fn Step.command(self) -> Command {
     :publish(topic) => :publish(Post { publisher: "p", topic: topic.name, key: none, payload: "" })
     :subscribe(name, topic) => :subscribe(name.name, Set.of([copy topic.name]))
     :flush => :flush
+    :flush_topic(topic) => :flush_topic(topic.name)
     :replay => :replay([])
   }
 }
@@ -21,6 +29,7 @@ fn apply(edit run: Run, command: Command) -> Refusal? {
     :publish(post) => _ = run.publish(Frozen.of(post))
     :subscribe(name, topics) => _ = run.subscribe(name, topics)
     :flush => _ = run.flush()
+    :flush_topic(topic) => _ = run.flush_topic(Frozen.of(topic))
     :replay(off) => run.replay(off)
     :search => _ = run.start_search()
     :verdict(trial, verdict) => _ = run.judge(trial, verdict)
