@@ -2,6 +2,7 @@
 
 ## Open questions about the spec
 - Should `flush TOPIC` release messages of other topics? Order per `key` or `publisher` reaches across topics, so one of them may have to come before a message of TOPIC. Rules 1 and 9 can then both hold only if it's released too, or the command is refused. For now it's released, and counted in the reply.
+- Should such a message take its copies along? Under `--duplicates unordered` nothing forces them out, so for now they come when they would have. But then even a `repeat` can come long after its message.
 
 ## Rules that must always hold
 1. I never get messages out of an order that the contract promises.

@@ -38,8 +38,8 @@ pub fn ids(events: [Event]) -> List<Int> {
   events.filter_map(event => if event is :message(message) { message.id } else { none })
 }
 
-// The ids that come ahead of each `flushed`, and then those that follow the last.
-pub fn ids_by_flush(events: [Event]) -> List<List<Int>> {
+// The ids that come ahead of each plain `flushed`, and then those that follow the last.
+fn ids_by_flush(events: [Event]) -> List<List<Int>> {
   events.split_where(event => event is :flushed).map(part => ids(part))
 }
 
@@ -60,6 +60,32 @@ pub fn whole_breach(contract: Contract, posts: [Post], owed: [Event], stream: [E
     }
 
     if breach(contract, posts, owed_parts[at], part) is some(rule) { return rule }
+  }
+
+  topic_flush_breach(owed, stream)
+}
+
+fn flush_places(events: [Event]) -> List<Int> {
+  List.filled_by(events.size, at => at).filter(at => events[at] is not :message(_))
+}
+
+// Each `flushed TOPIC` has to come in its place, and settle all that the topic had by then.
+fn topic_flush_breach(owed: [Event], stream: [Event]) -> Text? {
+  (owed_places, places) = (flush_places(owed), flush_places(stream))
+  if places.map(at => stream[at]) != owed_places.map(at => owed[at]) {
+    return "it has the wrong flushes"
+  }
+
+  for nth, place in places {
+    :flushed_topic(topic) = stream[place] else continue
+    earlier = ids(owed[..owed_places[nth]])
+    for at, event in stream {
+      :message(Message { id, post }) = event else continue
+      if at < place and not earlier.has(id) { return "{id} came before it was published" }
+      if at > place and earlier.has(id) and post.topic == topic.value {
+        return "{id} came after its topic's flush"
+      }
+    }
   }
 
   none
@@ -99,4 +125,21 @@ test "the judge looks at each flush, and at the whole of each message" {
     == "it has the wrong number of flushes"
   expect whole_breach(loosest, posts, owed, [altered, flushed, flushed])
     == "1 isn't as it was published"
+}
+
+test "the judge holds a topic's flush to that topic" {
+  post = Post { publisher: "p", topic: "t", key: none, payload: "" }
+  posts = [post, Post { ..post, topic: "u" }]
+  one = Event.message(Message { id: 1, post: Frozen.of(posts[0]) })
+  two = Event.message(Message { id: 2, post: Frozen.of(posts[1]) })
+  (flushed, flushed_t) = (Event.flushed, Event.flushed_topic(Frozen.of("t")))
+  owed = [one, two, flushed_t, flushed]
+  loose = Contract { duplicates: :unordered }
+
+  expect whole_breach(loose, posts, owed, [one, flushed_t, two, flushed]) is none
+  expect whole_breach(loose, posts, owed, [one, two, flushed_t, one, flushed])
+    == "1 came after its topic's flush"
+  expect whole_breach(loose, posts, owed, [one, two, flushed]) == "it has the wrong flushes"
+  expect whole_breach(loose, posts, [one, flushed_t, two, flushed], owed)
+    == "2 came before it was published"
 }

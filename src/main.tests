@@ -676,7 +676,12 @@ table Body | text: Str {
   tricky   | "flushed"
 }
 
-type Step = publish(publisher: Pick, topic: Pick, key: Pick?, body: Body) | join(Guest) | flush
+type Step =
+  | publish(publisher: Pick, topic: Pick, key: Pick?, body: Body)
+  | join(Guest)
+  | flush
+  | flush_topic(Pick)
+
 type Steps = List<Step> where it.size <= 40
 
 // What a subscriber is owed, and what came on its connection after each of those commands.
@@ -685,6 +690,7 @@ data Inbox { owed: List<Event> = [], batches: List<List<Event>> = [] }
 // These two read the broker's lines as README.md gives them, without any of its code.
 fn read_event(line: Str) -> Event? {
   if line == "flushed" { return :flushed }
+  if line.strip_prefix("flushed ") is some(topic) { return :flushed_topic(Frozen.of(topic)) }
   fields = line.split(' ').list()
   ["message", id, publisher, topic, key, ..] = fields else return none
   post = Post {
@@ -742,6 +748,13 @@ test "what comes on each socket obeys the contract, and comes when the report sa
         :flush => {
           expect send("shop", "flush\n").starts_with("ok ")
           for guest in inboxes.keys() { inboxes[guest].collect(guest, :flushed) }
+        }
+        :flush_topic(topic) => {
+          expect send("shop", "flush {topic.name}\n").starts_with("ok ")
+          event = Event.flushed_topic(Frozen.of(topic.name))
+          for guest in inboxes.keys() {
+            if guest.topics.has(topic.name) { inboxes[guest].collect(guest, event) }
+          }
         }
         :publish(publisher, topic, key, body) => {
           post = Post {

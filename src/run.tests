@@ -2,6 +2,7 @@ import random
 import ./contract { Scope }
 import ./judge
 import ./oddity { Kind }
+import ./protocol
 import ./timetable
 
 type Pick = a | b
@@ -10,6 +11,7 @@ type Step =
   | publish(publisher: Pick, topic: Pick, key: Pick?, payload: Text)
   | subscribe(Pick)
   | flush
+  | flush_topic(Pick)
 
 // A run, and what its input entitles each subscriber to.
 data Trial {
@@ -28,6 +30,7 @@ fn play(take run: Run, steps: [Step]) -> Trial {
     match step {
       :subscribe(pick) => trial.subscribe(pick.name, [pick.name])
       :flush => trial.flush()
+      :flush_topic(pick) => trial.flush_topic(pick.name)
       :publish(publisher, topic, key, payload) => trial.publish(Post {
         publisher: publisher.name,
         topic: topic.name,
@@ -62,6 +65,29 @@ fn Trial.flush(edit self) {
   released = @run.flush()
   expect released == @run.delivery_count() - earlier
   for name in @owed.keys() { @owe(name, :flushed) }
+}
+
+// What it releases has to come in the order that a plain flush would have given.
+fn Trial.flush_topic(edit self, topic: Name) {
+  var whole = copy @run
+  _ = whole.flush()
+  earlier = @run.delivery_count()
+  released = @run.flush_topic(Frozen.of(topic))
+  expect released == @run.delivery_count() - earlier
+  for name in ["all", topic[..]] {
+    if not @owed.has(name) { continue }
+    @owe(name, :flushed_topic(Frozen.of(topic)))
+    expect is_subsequence(@run.ids(name), whole.ids(name))
+  }
+}
+
+fn is_subsequence(part: [Int], whole: [Int]) -> Bool {
+  var found = 0
+  for id in whole {
+    if part.get(found) == id { found += 1 }
+  }
+
+  found == part.size
 }
 
 fn Trial.owe(edit self, name: Name, event: Event) {
@@ -173,7 +199,8 @@ fn Run.whole_report(self) -> List<Liberty> { @report(0, @liberty_count()) }
 fn Trial.expect_true_report(self) {
   for name, owed in @owed {
     taken = @run.whole_report().filter(entry => entry.subscriber == name and not entry.is_off)
-    expect @batches(name) == timetable.of(@run.contract.value, owed, taken)
+    batches = @batches(name)
+    expect batches == timetable.of(@run.contract.value, owed, taken)
     ids = @run.ids(name)
     for id in judge.ids(owed) {
       oddities = taken.filter(entry => entry.message_id == id).map(entry => entry.oddity)
@@ -184,10 +211,19 @@ fn Trial.expect_true_report(self) {
         expect taken.any(entry => entry.message_id <= id and entry.oddity.wait > 0)
       }
 
-      // Nothing comes between a message and its repeats.
+      // Nothing comes between a message and its repeats, unless another topic's flush needed just
+      // the message. Then they stay held together, and the timetable has said until when.
       if ids.find(id) is some(at)
           and oddities.first_where(each => each.kind is :repeat) is some(repeat) {
-        expect ids[at..=at + repeat.copies].all(each => each == id)
+        turn = batches.find_where(batch => batch.has(id)) else panic("it came in some turn")
+        if @run.contract.duplicates is :unordered
+            and owed[turn] is :flushed_topic(topic)
+            and topic.value != @posts[id - 1].topic {
+          next = at + 1 + (ids[at + 1..].find(id) else panic("its copies were counted"))
+          expect ids[next..next + repeat.copies].all(each => each == id)
+        } else {
+          expect ids[at..=at + repeat.copies].all(each => each == id)
+        }
       }
     }
   }
@@ -214,6 +250,35 @@ test "the report explains a stream in which long waits run out" {
       entry.oddity.kind == kind and 250 < entry.oddity.wait < 1500 - entry.message_id
     })
   }
+}
+
+test "topics' flushes in a long run release just what they have to, whatever the contract" {
+  order = each("", "topic", "key", "publisher", "topic+key publisher+key", "topic key")
+  contract = Contract {
+    order: order.words().map(word => Scope.read(word) else panic("not a scope")),
+    duplicates: each(:forbidden, :ordered, :unordered),
+  }
+
+  var rng = random.new(1)
+  steps = List.filled_by(400, _ => {
+    (publisher, topic) = (Pick.all[rng.below(2)], Pick.all[rng.below(2)])
+    if rng.below(6) == 0 { return Step.flush_topic(topic) }
+    Step.publish(publisher, topic, Pick.all.get(rng.below(3)), "")
+  })
+
+  trial = play(Run(contract, 1), [Step.subscribe(:a)] + steps)
+  trial.expect_legal(contract)
+  trial.expect_true_report()
+}
+
+test "a topic's flush doesn't change the report" (
+  contract: Contract,
+  seed: u64,
+  steps: List<Step>,
+) {
+  others = steps.filter(step => step is not :flush_topic(_))
+  expect play(Run(contract, seed), steps).run.whole_report()
+    == play(Run(contract, seed), others).run.whole_report()
 }
 
 fn pattern(text: Str) -> Pattern { Pattern.read(text) else panic("not a pattern") }
@@ -367,11 +432,11 @@ test "a topic's flush reaches just its subscribers, and a replay repeats it in i
   expect run.all_events("bob") == [] and run.all_events("cy") == []
 }
 
-type Streams = List<List<List<Int>>>
+type Streams = List<List<Text>>
 type FewSteps = List<Step> where it.size <= 16
 
 fn Run.streams(self) -> Streams {
-  @subscribers.keys().sorted().map(name => judge.ids_by_flush(@all_events(name)))
+  @subscribers.keys().sorted().map(name => @all_events(name).map(protocol.event_line))
 }
 
 fn Run.taken(self) -> List<Liberty> { @whole_report().filter(entry => not entry.is_off) }

@@ -8,33 +8,72 @@ import ./message { Message, Post }
 import ./oddity { Kind, Oddity }
 import ./run { Event }
 
+// A delivery that hasn't come yet. It's due once that many messages have been published.
+data Pending { message: Message, due: Int, keeps_order: Bool }
+
 // The ids that each turn releases, sorted. `taken` is the liberties that were taken with `owed`.
 pub fn of(contract: Contract, owed: [Event], taken: [Liberty]) -> List<List<Int>> {
-  var batches = List.filled(owed.size, List<Int>())
-  var blockers = List<(Post, Int)>()  // deliveries that keep their order, each with its turn
-  for turn, event in owed {
-    :message(message) = event else continue
-    oddities = taken.filter(entry => entry.message_id == message.id).map(entry => entry.oddity)
-    if oddities.any(each => each.kind is :drop) { continue }
-
-    var first =
-      turn + oddities.sum(each => if each.kind is :delay | :stall { each.wait } else { 0 })
-    blockers.retain(((_, due)) => due >= turn)
-    for (post, due) in blockers {
-      if judge.are_ordered(contract, post, message.post.value) { first = max(first, due) }
+  var batches = List<List<Int>>(), pending = List<Pending>(), now = 0
+  for event in owed {
+    going = match event {
+      :message(message) => {
+        now += 1
+        pending.append(schedule(contract, message, taken, pending, now))
+        pending.filter(each => each.due <= now)
+      }
+      :flushed => copy pending
+      :flushed_topic(topic) => needed_for(contract, topic.value, pending)
     }
 
-    var wanted: List<Int> = [first]
-    for each in oddities { wanted.grow_by(each.copies, first + each.wait) }
-    next_flush = turn + (owed[turn..].find(:flushed) else panic("it doesn't end with a flush"))
-    for at, wish in wanted {
-      due = min(wish, next_flush)
-      batches[due].push(message.id)
-      if at == 0 or contract.duplicates is :ordered { blockers.push((message.post.value, due)) }
-    }
+    pending.retain(each => not going.has(each))
+    batches.push(going.map(each => each.message.id))
   }
 
   batches
+}
+
+// The deliveries of a message that has just been published.
+fn schedule(
+  contract: Contract,
+  message: Message,
+  taken: [Liberty],
+  pending: [Pending],
+  now: Int,
+) -> List<Pending> {
+  oddities = taken.filter(entry => entry.message_id == message.id).map(entry => entry.oddity)
+  if oddities.any(each => each.kind is :drop) { return [] }
+
+  var first = now + oddities.sum(each => if each.kind is :delay | :stall { each.wait } else { 0 })
+  for earlier in pending {
+    if comes_before(contract, earlier, message) { first = max(first, earlier.due) }
+  }
+
+  var deliveries: List<Pending> = [Pending { message, due: first, keeps_order: true }]
+  for each in oddities {
+    keeps_order = contract.duplicates is :ordered
+    deliveries.grow_by(each.copies, Pending { message, due: first + each.wait, keeps_order })
+  }
+
+  deliveries
+}
+
+fn comes_before(contract: Contract, earlier: Pending, later: Message) -> Bool {
+  earlier.keeps_order
+    and earlier.message.id < later.id
+    and judge.are_ordered(contract, earlier.message.post.value, later.post.value)
+}
+
+// The topic's deliveries, and as few others as it takes to break no promise of order.
+fn needed_for(contract: Contract, topic: Str, pending: [Pending]) -> List<Pending> {
+  var needed = pending.filter(each => each.message.post.topic == topic)
+  loop {
+    wider = pending.filter(each => {
+      needed.has(each) or needed.any(later => comes_before(contract, each, later.message))
+    })
+
+    if wider.size == needed.size { return needed }
+    needed = wider
+  }
 }
 
 // Five messages with the keys a, a, b, b and c, and a flush. Message 1 has the liberties.
