@@ -27,12 +27,12 @@ pub fn Client.ask(edit self, command: Str) -> Text {
   @receive()
 }
 
-// Reads a subscriber's stream up to the next flush, and returns its messages' ids.
-pub fn Client.receive_ids(edit self) -> List<Int> {
+// Reads a subscriber's stream up to the next `ending`, and returns its messages' ids.
+pub fn Client.receive_ids(edit self, ending: Str = "flushed") -> List<Int> {
   var ids = List<Int>()
   loop {
     line = @receive()
-    if line == "flushed" { return ids }
+    if line == ending { return ids }
     ids.push(line.split(' ').get(1)?.to_int() else panic("a line isn't a message"))
   }
 }

@@ -115,6 +115,10 @@ fn try_load(port: net.Port, load: Load) {
     count * load.subscribers > 20_000 or count * load.payload_size > 16 << 20,
     "it takes a fair load before it refuses",
   )
+  if load.payload_size == 0 {
+    ensure(shop.ask("flush t") == refusal, "a topic's flush is refused like a small publish")
+  }
+
   ensure_flush_releases(port, count)
   ensure_replay_is_answered(port, count)
 }
@@ -148,6 +152,32 @@ fn try_empty_flushes(port: net.Port) {
   ensure_replay_is_answered(port, 0)
 }
 
+// Here it's the flushes of one topic that fill the memory, while another's messages are held.
+fn try_topic_flushes(port: net.Port) {
+  for i in 0..1000 {
+    var client = Client(port)
+    ensure(client.ask("subscribe s{i} t quiet") == "ok", "each can subscribe")
+  }
+
+  var shop = Client(port)
+  for id in 1..=20 {
+    ensure(shop.ask("publish shop t k") == "ok {id}", "each is accepted")
+  }
+
+  var count = 0, reply = shop.ask("flush quiet")
+  while reply == "ok 0" {
+    count += 1
+    reply = shop.ask("flush quiet")
+  }
+
+  ensure(count > 0 and reply == refusal, "a topic's flush is accepted until memory is short")
+  ensure(shop.ask("flush").starts_with("ok"), "there's still enough for a plain flush")
+  ensure(shop.ask("resume s0 0") == "ok", "a subscriber can resume")
+  var ids = List<Int>()
+  for _ in 0..count { ids.append(shop.receive_ids("flushed quiet")) }
+  ensure(ids + shop.receive_ids() == ids_up_to(20), "it gets every message")
+}
+
 // Half of the 32 MiB goes to connections, at 2 MiB each.
 fn try_too_many_connections(port: net.Port) {
   var clients = List.filled_by(8, _ => Client(port))
@@ -169,5 +199,6 @@ fn main() {
 
     with_broker("--order topic", memory, try_late_subscribers)
     with_broker("", memory, try_empty_flushes)
+    with_broker("--order topic", memory, try_topic_flushes)
   }
 }

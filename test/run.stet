@@ -2,17 +2,21 @@
 import net
 import ./harness { Client, ensure, ids_up_to, max_line_size, with_broker }
 
+fn publish_many(edit shop: Client, count: Size, topic_and_key: fn(Int) -> Text) {
+  for batch in ids_up_to(count).chunks(1000) {
+    shop.socket.add(batch.map(id => "publish shop {topic_and_key(id)}\n").join(""))
+    for id in batch {
+      ensure(shop.receive() == "ok {id}", "each message is accepted")
+    }
+  }
+}
+
 // The subscriber reads nothing until the end.
 fn try_most_messages(port: net.Port) {
   count = 499_999
   var ann = Client(port), shop = Client(port)
   ensure(ann.ask("subscribe ann t") == "ok", "ann can subscribe")
-  for batch in ids_up_to(count).chunks(1000) {
-    shop.socket.add(batch.map(id => "publish shop t k{id % 7}\n").join(""))
-    for id in batch {
-      ensure(shop.receive() == "ok {id}", "each message is accepted")
-    }
-  }
+  publish_many(edit shop, count, id => "t k{id % 7}")
 
   ensure(shop.ask("publish shop t k") == "error the run is full", "one more is refused")
   ensure(shop.ask("flush").starts_with("ok"), "a full run can be flushed")
@@ -73,8 +77,39 @@ fn try_largest_messages(port: net.Port) {
   ensure(shop.ask("{command}x").starts_with("error a line may"), "a longer line is refused")
 }
 
+fn try_topic_flush_when_full(port: net.Port) {
+  var ann = Client(port), shop = Client(port)
+  ensure(ann.ask("subscribe ann orders") == "ok", "ann can subscribe")
+  publish_many(edit shop, 499_999, _ => "orders a")
+  ensure(shop.ask("flush orders") == "error the run is full", "a topic's flush is refused")
+  ensure(shop.ask("flush") == "ok 411", "a plain flush still releases everything")
+}
+
+// The flush takes nearly the last of the run's steps. All else that's held has to go ahead of the
+// topic's one message.
+fn try_largest_topic_flush(port: net.Port) {
+  (count, topic) = (995, "t".repeat(255))
+  for i in 0..1000 {
+    var client = Client(port)
+    ensure(client.ask("subscribe s{i} {topic} other") == "ok", "each can subscribe")
+  }
+
+  var shop = Client(port)
+  publish_many(edit shop, count, id => if id == count { "{topic} k" } else { "other k" })
+  ensure(shop.ask("flush {topic}").starts_with("ok"), "there's room for one flush of the topic")
+  ensure(shop.ask("flush {topic}") == "error the run is full", "a second is refused")
+  ensure(shop.ask("flush") == "ok 0", "the first left nothing held")
+  for i in 0..1000 {
+    var client = Client(port)
+    ensure(client.ask("resume s{i} 0") == "ok", "each can resume")
+    ensure(client.receive_ids("flushed {topic}") == ids_up_to(count), "each has all, in order")
+  }
+}
+
 fn main() {
   with_broker("--order key", try_most_messages)
   with_broker("--order key", try_most_subscribers)
   with_broker("--order key", try_largest_messages)
+  with_broker("--order topic --duplicates unordered --seed 3", try_topic_flush_when_full)
+  with_broker("--order key", try_largest_topic_flush)
 }
