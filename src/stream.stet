@@ -97,6 +97,7 @@ pub fn Stream.flush(edit self) -> List<Message> {
 // Returns the topic's held deliveries, and those that the contract puts ahead of them. The rest are
 // due when they were.
 pub fn Stream.flush_topic(edit self, topic: Name) -> List<Message> {
+  if not @held.any(delivery => delivery.message.post.topic == topic) { return [] }
   (going, staying) = split_for_topic(@contract.value, @held, topic)
   @held = going + staying
   @release(going.size)
@@ -119,7 +120,9 @@ fn split_for_topic(
     if is_needed { going.push(delivery) } else { staying.push(delivery) }
   }
 
-  (going.reversed(), staying.reversed())
+  going.reverse()
+  staying.reverse()
+  (going, staying)
 }
 
 // Returns the message's place. It's due later than was wanted if it has to follow another.
