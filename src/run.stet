@@ -74,6 +74,8 @@ fn Subscriber.flush(edit self) -> Size {
 
 // Returns how many deliveries it released.
 fn Subscriber.flush_topic(edit self, topic: Frozen<Name>) -> Size {
+  claim is_topic_released(old self, self, topic)
+
   released = @stream.flush_topic(topic.value)
   deliver(edit @events, released)
   @events.push(:flushed_topic(topic))
@@ -393,6 +395,25 @@ fn flush_all(edit subscribers: Table<Text, Subscriber>) -> Int {
 
 // Releases what's held of one topic, and returns how many deliveries that took.
 pub fn Run.flush_topic(edit self, topic: Frozen<Name>) -> Int fails Refusal uses nothing {
+  // The topic's subscribers are sent all that was held of it, and nobody else changes.
+  claim if succeeds {
+    every name: Text {
+      if (old @subscribers).get(name) is some(was) {
+        @subscribers.get(name) is some(now)
+          and if was.topics.value.has(topic.value) {
+            is_topic_released(was, now, topic)
+          } else {
+            identical(now, was)
+          }
+      }
+    }
+  }
+
+  claim if old @search is not none { fails :searching }
+  claim if fails { identical(self, old self) }
+  claim identical(@liberties, old @liberties) and @published == old @published
+  claim @is_flushed == old @is_flushed
+
   if @is_searching() { fail Refusal.searching }
   audience = copy (@audiences.get(topic.value) else [])
   @spend(Quota { steps: 1 + audience.size, bytes: topic.value.size })
@@ -405,8 +426,17 @@ fn flush_audience(
   audience: [Name],
   topic: Frozen<Name>,
 ) -> Int {
+  proved require every name: Text { audience.count(each => each == name) <= 1 }
+  proved require every name in audience { subscribers.has(name) }
+  claim are_topic_released(old subscribers, subscribers, audience, topic)
+
   var count = 0
-  for name in audience { count += subscribers.at_to_edit(name).flush_topic(topic) }
+  for done, name in audience {
+    invariant are_topic_released(old subscribers, subscribers, audience[..done], topic)
+
+    count += subscribers.at_to_edit(name).flush_topic(topic)
+  }
+
   count
 }
 

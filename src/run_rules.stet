@@ -166,6 +166,36 @@ spec fn are_released(
   }
 }
 
+// The subscriber has been sent what it takes to settle the topic, and then `flushed TOPIC`.
+spec fn is_topic_released(was: Subscriber, now: Subscriber, topic: Frozen<Name>) -> Bool {
+  if not was.stream.released().is_prefix_of(now.stream.released()) { return false }
+  gone = now.stream.released()[was.stream.released().size..]
+  has_same_terms(was, now)
+    and now.events.items == was.events.items + events_of(gone) + [Event.flushed_topic(topic)]
+    and stream.settles_topic(was.stream, now.stream, topic.value, gone)
+    and now.stream.offered == was.stream.offered
+    and now.stream.last_id == was.stream.last_id
+    and identical(now.chooser, was.chooser)
+}
+
+// The topic has been flushed for those in `audience`, and nobody else has changed.
+spec fn are_topic_released(
+  was: Table<Text, Subscriber>,
+  now: Table<Text, Subscriber>,
+  audience: [Name],
+  topic: Frozen<Name>,
+) -> Bool {
+  every name: Text {
+    if lists(audience, name) {
+      was.get(name) is some(before)
+        and now.get(name) is some(after)
+        and is_topic_released(before, after, topic)
+    } else {
+      identical(now.get(name), was.get(name))
+    }
+  }
+}
+
 // A liberty is off just if the switches rule it out.
 spec fn entry_for(name: Name, message_id: Int, chosen: Oddity, switches: Switches) -> Liberty {
   entry = Liberty { subscriber: name, message_id, oddity: chosen }

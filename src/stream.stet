@@ -47,6 +47,9 @@ pub type Stream {
   claim keeps_order(@contract.value, @sent + @held)
   claim marks_copies(@contract.value, @sent + @held)
   claim every message in @offered { message.id <= @last_id }
+  claim every a in @offered {
+    every b in @offered { a.id != b.id or a == b }
+  }
   claim every delivery in @sent + @held { @offered.has(delivery.message) }
   claim if @contract.losses is :forbidden {
     every message in @offered { carries(@sent + @held, message) }
@@ -64,6 +67,9 @@ pub fn Stream.offer(edit self, message: Message, plan: Plan) -> List<Message> {
   claim @offered == old @offered + [message]
   claim @released() == (old self).released() + result
 
+  // Nothing comes back once it's no longer held.
+  claim every each in result + @holding() { each == message or (old self).holding().has(each) }
+
   // It takes no liberty that wasn't planned.
   claim if (old self).holding().is_empty() and plan == Plan {} {
     result == [message] and @holding().is_empty()
@@ -76,7 +82,13 @@ pub fn Stream.offer(edit self, message: Message, plan: Plan) -> List<Message> {
     @offered = proof_only(@offered + [message])
   } else {
     first = @hold_first(message, if plan.wait == 0 { number } else { @next_offer + plan.wait })
-    for wait in plan.copies { @hold_copy(first, wait) }
+    for wait in plan.copies {
+      invariant every delivery in @held {
+        delivery.message == message or carries(old @held, delivery.message)
+      }
+
+      @hold_copy(first, wait)
+    }
   }
 
   @release(@first_due_after(@next_offer, from: 0))
@@ -97,27 +109,66 @@ pub fn Stream.flush(edit self) -> List<Message> {
 // Returns the topic's held deliveries, and those that the contract puts ahead of them. The rest are
 // due when they were.
 pub fn Stream.flush_topic(edit self, topic: Name) -> List<Message> {
+  claim @contract == old @contract and @last_id == old @last_id and @offered == old @offered
+  claim @released() == (old self).released() + result
+  claim settles_topic(old self, self, topic, result)
+
   if not @held.any(delivery => delivery.message.post.topic == topic) { return [] }
-  (going, staying) = split_for_topic(@contract.value, @held, topic)
+  (going, staying) = @split_for_topic(topic)
+  proof permutation_map(going + staying, @held, delivery => delivery.message)
+  proof needed_are_promised(@contract.value, going, topic)
+  spec rest = staying
   @held = going + staying
-  @release(going.size)
+  released = @release(going.size)
+  prove released == messages(going) and @held == rest
+  released
 }
 
 // Returns the deliveries that have to go for none of the topic's to be left, and then the others.
 // Each part keeps its order.
-fn split_for_topic(
-  contract: Contract,
-  held: [Delivery],
-  topic: Name,
-) -> (List<Delivery>, List<Delivery>) {
+fn Stream.split_for_topic(self, topic: Name) -> (List<Delivery>, List<Delivery>) {
+  claim may_replace(@contract.value, @sent + result.0 + result.1, @sent + @held)
+  claim are_needed(@contract.value, result.0, topic)
+  claim every delivery in result.1 { delivery.message.post.topic != topic }
+
+  // No delivery is added, lost or given another time.
+  claim is_permutation(result.0 + result.1, @held)
+
   // A delivery can only block those behind it, so one pass from the back finds whole chains.
   var going = List<Delivery>(), staying = List<Delivery>()
-  for delivery in reverse held {
+  for at, delivery in reverse @held {
+    invariant may_replace(
+      @contract.value,
+      @sent + @held[..at] + going.reversed() + staying.reversed(),
+      @sent + @held,
+    )
+    invariant are_needed(@contract.value, going, topic)
+    invariant every other in going { @offered.has(other.message) }
+    invariant every other in staying { other.message.post.topic != topic }
+    invariant is_permutation(going + staying, @held[at..])
+
     is_needed = delivery.message.post.topic == topic or going.any(later => {
-      delivery.message.id < later.message.id and delivery.blocks(later.message, contract)
+      delivery.message.id < later.message.id and delivery.blocks(later.message, @contract.value)
     })
 
-    if is_needed { going.push(delivery) } else { staying.push(delivery) }
+    if is_needed {
+      going.push(delivery)
+    } else {
+      prove @offered.has(delivery.message)
+      prove every later in going {
+        later.message.id != delivery.message.id or later.message == delivery.message
+      }
+
+      prove every later in going { later.message.id != delivery.message.id or delivery.is_copy }
+      proof can_stay_behind(
+        @contract.value,
+        @sent + @held[..at],
+        delivery,
+        going.reversed(),
+        staying.reversed(),
+      )
+      staying.push(delivery)
+    }
   }
 
   going.reverse()
@@ -172,6 +223,8 @@ fn Stream.first_due_after(self, due: Int, from: Int) -> Int {
 
 fn Stream.release(edit self, count: Int) -> List<Message> {
   claim messages(@sent) == messages(old @sent) + result
+  claim result == messages((old @held)[..count]) and @held == (old @held)[count..]
+  claim result + messages(@held) == messages(old @held)
 
   released = @held[..count].map(delivery => delivery.message)
   @sent = proof_only(@sent + @held[..count])

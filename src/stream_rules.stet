@@ -1,7 +1,7 @@
 // What it means for a stream to obey its contract, and why every Stream does.
 part of stream
 
-// All that `offer` and `flush` have returned.
+// All that `offer` and the flushes have returned.
 pub spec fn Stream.released(self) -> [Message] { messages(@sent) }
 
 // All that they have yet to return.
@@ -66,4 +66,60 @@ spec fn marks_copies(contract: Contract, line: [Delivery]) -> Bool {
       every i in 0..j { line[i].message.id != line[j].message.id }
     }
   }
+}
+
+// Nothing of the topic is left, and all that was held has either gone or is still held. A message
+// of another topic has gone only if it was promised ahead of one that has gone too.
+pub spec fn settles_topic(was: Stream, now: Stream, topic: Name, gone: [Message]) -> Bool {
+  (every message in now.holding() { message.post.topic != topic })
+    and is_permutation(gone + now.holding(), was.holding())
+    and are_promised_first(was.contract.value, gone, topic)
+}
+
+spec fn are_promised_first(contract: Contract, gone: [Message], topic: Name) -> Bool {
+  every message in gone {
+    message.post.topic == topic or any later in gone {
+      message.id < later.id and promises_order(contract, message.post.value, later.post.value)
+    }
+  }
+}
+
+proof fn needed_are_promised(contract: Contract, going: [Delivery], topic: Name) {
+  require are_needed(contract, going, topic)
+  claim are_promised_first(contract, messages(going), topic)
+}
+
+// Each is of the topic, or has to come before another of them.
+spec fn are_needed(contract: Contract, going: [Delivery], topic: Name) -> Bool {
+  every delivery in going {
+    delivery.message.post.topic == topic or any later in going {
+      delivery.message.id < later.message.id and not may_overtake(contract, later.message, delivery)
+    }
+  }
+}
+
+// The line has the same deliveries as the original, in an order that the contract allows.
+spec fn may_replace(contract: Contract, line: [Delivery], original: [Delivery]) -> Bool {
+  keeps_order(contract, line) and marks_copies(contract, line) and is_permutation(line, original)
+}
+
+// A delivery can be moved behind those that it doesn't block, but a first one not behind its copy.
+proof fn can_stay_behind(
+  contract: Contract,
+  front: [Delivery],
+  delivery: Delivery,
+  going: [Delivery],
+  back: [Delivery],
+) {
+  spec was = front + [delivery] + going + back
+  spec now = front + going + [delivery] + back
+
+  require keeps_order(contract, was), marks_copies(contract, was)
+  require every later in going {
+    (later.message.id != delivery.message.id or delivery.is_copy)
+      and (later.message.id < delivery.message.id
+        or may_overtake(contract, later.message, delivery))
+  }
+
+  claim may_replace(contract, now, was)
 }
