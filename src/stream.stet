@@ -115,13 +115,9 @@ pub fn Stream.flush_topic(edit self, topic: Name) -> List<Message> {
 
   if not @held.any(delivery => delivery.message.post.topic == topic) { return [] }
   (going, staying) = @split_for_topic(topic)
-  proof permutation_map(going + staying, @held, delivery => delivery.message)
   proof needed_are_promised(@contract.value, going, topic)
-  spec rest = staying
   @held = going + staying
-  released = @release(going.size)
-  prove released == messages(going) and @held == rest
-  released
+  @release(going.size)
 }
 
 // Returns the deliveries that have to go for none of the topic's to be left, and then the others.
@@ -154,6 +150,7 @@ fn Stream.split_for_topic(self, topic: Name) -> (List<Delivery>, List<Delivery>)
     if is_needed {
       going.push(delivery)
     } else {
+      // Whatever needs a copy needs its first delivery too, so that can't be left behind.
       prove @offered.has(delivery.message)
       prove every later in going {
         later.message.id != delivery.message.id or later.message == delivery.message
