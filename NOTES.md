@@ -1,8 +1,7 @@
 # Notes
 
 ## Open questions about the spec
-- Should `flush TOPIC` release messages of other topics? Order per `key` or `publisher` reaches across topics, so one of them may have to come before a message of TOPIC. Rules 1 and 9 can then both hold only if it's released too, or the command is refused. For now it's released, and counted in the reply.
-- Should such a message take its copies along? Under `--duplicates unordered` nothing forces them out, so for now they come when they would have. But then even a `repeat` can come long after its message.
+None.
 
 ## Rules that must always hold
 1. I never get messages out of an order that the contract promises.
@@ -27,7 +26,7 @@
 - Messages without a key aren't ordered by any scope that has `key`.
 - A copy looks just like the first delivery.
 - A loss is decided when the message is published, so a flush loses nothing. A liberty is reported from then too, even if it turns out to change no order.
-- `flush TOPIC` releases a delivery of another topic only if the contract puts it ahead of one that's released. So an `unordered` copy of such a message stays held.
+- `flush TOPIC` releases a delivery of another topic only if the contract puts it ahead of one that's released, and counts it in the reply. The `unordered` copies of such a message stay held, even those of a `repeat`.
 - What `flush TOPIC` leaves held comes when it would have, even if it was only waiting behind a message that has now gone. Later messages don't wait for one that has gone.
 - A TOPIC that's too long or has a control character gets `flush`'s usage error, which closes the connection like any other. A line that isn't UTF-8, or has a carriage return inside it, gets its usual error.
 - A subscriber's stream goes on growing while its client is slow or away. A client that closes its sending side counts as away.
