@@ -1,4 +1,5 @@
 // These tests run the real main on a simulated network and clock.
+import shlex
 import tasks
 import server/scenarios { checkpoint, close, send_sigterm, wait, write_bytes }
 import ./judge
@@ -8,8 +9,10 @@ import ./oddity { Kind, Oddity }
 import ./run { Event }
 import ./timetable
 
+// The flags may have quotes, as in a shell.
 fn with_server(flags: Str, scenario: fn()) {
-  scenarios.run(main, settings: "--listen 127.0.0.1:8090 {flags}".words().list(), scenario)
+  words = shlex.split("--listen 127.0.0.1:8090 {flags}") else panic("a quote is left open")
+  scenarios.run(main, settings: words, scenario)
 }
 
 // Sends text on the named connection, which stays open, and returns what arrives within a second.
@@ -450,6 +453,29 @@ test "a search blames the liberties of several subscribers, and each trial's hea
       expect send("shop", "report\n") == trial.report
     })
   }
+}
+
+test "a heading quotes a name that a shell would change, and the other lines don't" with scenarios {
+  (name, blamed, quoted, ids) = each(
+    ("Consumer$1", "Consumer$1:1:delay", "'Consumer$1:1:delay'", "2 1 3 4"),
+    (`CORP\ann`, `CORP\ann:1:ghost`, `'CORP\ann:1:ghost'`, "1 2 3 4 1"),
+    ("o'neil", "o'neil:1:ghost", `'o'\''neil:1:ghost'`, "1 2 3 4 1"),
+    ("ann", "ann:1:drop", "ann:1:drop", "2 3 4"),
+  )
+  with_server(example_flags, () => {
+    play_example([name])
+    (reply, _) = search_all([name], streams => streams[0] != [1, 2, 3, 4])
+    expect reply.words().list()[..2] == ["blame", blamed]
+    report = send("shop", "report\n").lines()
+    expect report[0] == "{example_heading} --only={quoted}"
+    expect report[1].starts_with("taken {blamed}") and report[2].starts_with("off {name}:")
+    expect send("shop", "replay *:*:*\nreport\n").lines()[1] == "{example_heading} --off=*:*:*"
+  })
+
+  with_server("{example_flags} --only={quoted}", () => {
+    play_example([name])
+    expect outline(receive(name)) == "{ids} flushed"
+  })
 }
 
 test "a waiting trial takes no input, outlasts refusals, and gives way to a replay" with scenarios {
