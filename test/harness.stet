@@ -3,6 +3,7 @@ import exec
 import net
 import settings
 import streams
+import system
 import unix
 
 pub const max_line_size = 1 << 20
@@ -60,9 +61,19 @@ pub fn ensure(holds: Bool, rule: Str) {
 // `memory` is a limit like a container's, such as "64M".
 pub fn with_broker<E>(flags: Str, memory: Setting? = none, trial: fn(net.Port) fails E) {
   program = Env.get("PROGRAM") else panic("PROGRAM isn't set")
-  port = settings.port("PORT") else panic("PORT isn't set")
-  words = "--listen 127.0.0.1:{port} {flags}".words().map(word => copy word)
-  command = exec.any_program(program, words)
+  words = "--listen 127.0.0.1:{free_port()} {flags}".words().map(word => copy word)
+  with_command(exec.any_program(program, words), memory, trial)
+}
+
+// Starts it as if the flags had been pasted into a shell.
+pub fn with_broker_from_shell<E>(flags: Str, trial: fn(net.Port) fails E) {
+  line = "exec \"$PROGRAM\" --listen 127.0.0.1:{free_port()} {flags}"
+  with_command(exec.any_shell("sh", system.decode_file_name(line)), none, trial)
+}
+
+fn free_port() -> net.Port { settings.port("PORT") else panic("PORT isn't set") }
+
+fn with_command<E>(command: exec.Command, memory: Setting?, trial: fn(net.Port) fails E) {
   var start = exec.Start { output: :pipe, error: :inherit }
   if memory is some(size) {
     start.settings.push(exec.EnvVar { name: "STET_MEMORY", value: size })
@@ -71,7 +82,7 @@ pub fn with_broker<E>(flags: Str, memory: Setting? = none, trial: fn(net.Port) f
   :started(server) = exec.start(command, start) else panic("the broker didn't start")
   if Exec.stream(server, :output)?.next() is none { panic("the broker didn't start") }
 
-  trial(port)
+  trial(free_port())
 
   // On Windows, :term is a kill.
   stopped = exec.stop(server, :term, 10s)
