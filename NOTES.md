@@ -13,7 +13,8 @@ None.
 7. Whatever verdicts I give, a search ends. The blamed liberties alone give streams that failed, and leaving out any one of them gives streams that I passed.
 8. Every trial's streams obey the contract, and are those of a replay with the same liberties off.
 9. Once I've read `flushed TOPIC`, nothing that was published to that topic before the command is still to come, not even a copy.
-10. A run that never uses `flush TOPIC` gives the same deliveries and report as it did before there was such a command.
+10. A run that never uses `flush TOPIC` gives the same deliveries and report as it did before there was such a command, apart from the quotes in a heading.
+11. A heading's options, pasted into a POSIX shell, repeat its run and do nothing else, whatever my subscribers are called.
 
 ## Other rules
 - Order per `key` reaches across topics, and order per `topic+key` doesn't.

@@ -7,6 +7,7 @@ import ./run { Event, Refusal }
 
 const no_key = "-"
 const publish_form = "publish PUBLISHER TOPIC KEY [PAYLOAD]"
+const plain_in_shell = ascii_set_where(c => c.is_letter() or c.is_digit() or "_-.:/@".has(c))
 
 pub type Command =
   | publish(Post)
@@ -113,9 +114,16 @@ pub fn write_heading<E>(contract: Contract, seed: u64, switches: Switches, write
   write("report --seed {seed}{order} {freedoms}")
 
   // Without the `=`, a name that begins with a dash would be read as an option.
-  for pattern in switches.only { write(" --only={pattern}") }
-  for pattern in switches.off { write(" --off={pattern}") }
+  for pattern in switches.only { write(" --only={shell_word(pattern)}") }
+  for pattern in switches.off { write(" --off={shell_word(pattern)}") }
   write("\n")
+}
+
+// Only the subscriber's name calls for quotes, and a wildcard doesn't.
+fn shell_word(pattern: Pattern) -> Text {
+  word = "{pattern}"
+  if (pattern.subscriber else "").bytes.all(byte => plain_in_shell.has(byte)) { return word }
+  "'{word.replace("'", `'\''`)}'"
 }
 
 pub fn report_line(entry: Liberty) -> Text {

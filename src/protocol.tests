@@ -1,3 +1,5 @@
+import shlex
+
 test "a payload keeps its spaces, and may be left out" {
   expect parse_command("publish shop orders k1  two  words ")
     == :publish(Post { publisher: "shop", topic: "orders", key: "k1", payload: " two  words " })
@@ -65,4 +67,12 @@ test "no line makes the parser panic" (rest: List<u8>) {
   verb =
     each("", "publish ", "subscribe ", "resume ann ", "flush ", "replay ", "verdict ", "verdict 1 ")
   _ = parse_command(concat([verb, rest])) catch _ { return }
+}
+
+test "a pattern is quoted just if its name has more than letters, digits and _-.:/@" {
+  plain = "abcdefghijklmnopqrstuvwxyzABCDEFGHIJKLMNOPQRSTUVWXYZ0123456789_-.:/@"
+  character = "{Char(u8(each(33..256)))}"
+  word = shell_word(Pattern { subscriber: "a{character}", message_id: none, kind: none })
+  expect (word == "a{character}:*:*") == plain.contains(character)
+  expect shlex.split(word) == ["a{character}:*:*"]
 }
