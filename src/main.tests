@@ -263,6 +263,27 @@ test "a subscriber that stops reading is cut off, and can resume with nothing mi
   })
 }
 
+test "a client that's cut off for not reading has its whole commands carried out" with scenarios {
+  with_server("--order topic", () => {
+    expect send("ann", "subscribe ann t\n") == "ok\n"
+    _ = send("shop", "publish p t k {"x".repeat(500)}\n".repeat(1000) + "flush\n")
+    ending = each("publish p t k cut", "eat pears\npublish p t k\n")
+    _ = write_bytes("ann", "publish p t k\nreport\npublish p t k\r\n{ending}", 0s)
+    wait(2m)
+    expect send("shop", "publish p t k\n") == "ok 1003\n"
+    expect write_bytes("ann", "", 1s).is_closed()
+  })
+}
+
+test "a subscriber's commands that have arrived are answered before it's sent replayed"
+    with scenarios {
+  with_server("", () => {
+    ending = write_bytes("ann", "subscribe ann t\nreplay\npublish p t k\npublish p t k cut", 1s)
+    expect ending.bytes() == "ok\nok\nok 1\nreplayed\n" and ending.is_closed()
+    expect send("shop", "publish p t k\n") == "ok 2\n"
+  })
+}
+
 test "a resume is refused if it can't carry on the same stream" with scenarios {
   with_server("", () => {
     expect send("ann", "subscribe ann orders\n") == "ok\n"
