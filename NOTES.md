@@ -15,6 +15,7 @@ None.
 9. Once I've read `flushed TOPIC`, nothing that was published to that topic before the command is still to come, not even a copy.
 10. A run that never uses `flush TOPIC` gives the same deliveries and report as it did before there was such a command, apart from the quotes in a heading.
 11. A heading's options, pasted into a POSIX shell, repeat its run and do nothing else, whatever my subscribers are called.
+12. Every whole command that can still be read from my connection is carried out, in order, even if its reply can't be delivered. That stops at a line that isn't a command.
 
 ## Other rules
 - Order per `key` reaches across topics, and order per `topic+key` doesn't.
@@ -50,4 +51,5 @@ None.
 - If memory runs short before the run is full, the commands that a full run would refuse get `error out of memory`. That starts while there's still enough to flush what's held.
 - A connection whose first line looks like HTTP, as `subscribe ann HTTP/1.1` does, is closed with no reply.
 - A connection has a minute to send its first command, and can then be idle for any time between commands.
-- A client is cut off if it's silent for a minute partway through a line, or reads nothing for a minute while a send to it is blocked. A subscriber can then `resume`.
+- A client is cut off if it's silent for a minute partway through a line, or reads nothing for a minute while a send to it is blocked. A subscriber can then `resume`. The commands that it has sent by then are still carried out.
+- Before a subscriber is sent `replayed`, the commands that have already arrived on its connection are answered.

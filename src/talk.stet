@@ -4,11 +4,12 @@ import shared_state { SharedState, Tx }
 import tasks
 import server/config
 import server/listener
-import ./protocol { Command }
+import ./protocol { BadLine, Command }
 import ./run { Cursor, Progress, Refusal, Run }
 
 const max_line_size = 1 << 20
-const page_size = 256                      // how many lines are read from the run at a time
+const page_size = 256  // how many lines are read from the run at a time
+const read_size = 8 << 10
 const send_size = 64 << 10                 // how many bytes are gathered for one write
 const memory_per_topic = 2048              // the most bytes that a subscription adds for each
 const memory_per_line = 4 * max_line_size  // the most that it takes to read one and parse it
@@ -25,27 +26,63 @@ pub const options: listener.Options = listener.Options {
 
 pub fn handle_connection(edit connection: listener.Connection) {
   var cursor: Cursor? = none
+  answer_all(edit connection, edit cursor) catch ending {
+    match ending {
+      // A bad line closes the connection, since the client may be speaking some other protocol.
+      BadLine(bad_line) => connection.send("error {bad_line.reason()}\n")
+
+      // A replayed stream needs a new connection, since on this one it would repeat messages.
+      Refusal(_) => {
+        answer_arrived(edit connection, edit cursor)
+        connection.send("replayed\n")
+      }
+      listener.EndReason(reason) => {
+        if reason is :aborted { answer_arrived(edit connection, edit cursor) }
+        fail reason
+      }
+    }
+  }
+}
+
+fn answer_all(edit connection: listener.Connection, edit cursor: Cursor?) {
   loop {
-    // A replayed stream needs a new connection, since on this one it would repeat messages.
-    input = next_line(edit connection, edit cursor) catch Refusal(_) {
-      return connection.send("replayed\n")
-    }
-
-    line = input else continue
-
-    // A bad line closes the connection, since the client may be speaking some other protocol.
-    command = protocol.parse_command(line) catch bad_line {
-      return connection.send("error {bad_line.reason()}\n")
-    }
+    line = next_line(edit connection, edit cursor) else continue
 
     // A client may only listen, or sit in a debugger. TCP keepalive drops a dead one.
     connection.idle_timeout = forever
-    reply = run_command(edit connection, edit cursor, command) catch Refusal(refusal) {
-      "error {protocol.refusal_reason(refusal)}"
-    }
-
-    connection.send("{reply}\n")
+    answer(edit connection, edit cursor, line)
   }
+}
+
+// Carries out the whole commands that are left on a connection that's ending, up to any bad line.
+// It reads from the socket itself, since a Connection won't read once a send has failed.
+fn answer_arrived(edit connection: listener.Connection, edit cursor: Cursor?) {
+  var input = copy connection.buffered()
+  connection.skip(input.size)
+  while tasks.yield_now() {
+    if input.find('\n') is some(end) {
+      line = input[..end].strip_suffix("\r") else input[..end]
+      if line.size > max_line_size { return }
+      answer(edit connection, edit cursor, line) catch failure {
+        if failure is not listener.EndReason(:aborted) { return }
+      }
+
+      input.remove_range(0, end + 1)
+    } else {
+      if input.size > max_line_size + 1 { return }
+      :ok(count) = Net.read_some(connection.socket, edit input, read_size) else return
+      if count == 0 { return }
+    }
+  }
+}
+
+fn answer(edit connection: listener.Connection, edit cursor: Cursor?, line: [u8]) {
+  command = protocol.parse_command(line)
+  reply = run_command(edit connection, edit cursor, command) catch Refusal(refusal) {
+    "error {protocol.refusal_reason(refusal)}"
+  }
+
+  connection.send("{reply}\n")
 }
 
 // Sends a subscriber its new events, and waits for a command. Returns none if more come first.
