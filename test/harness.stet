@@ -7,6 +7,7 @@ import system
 import unix
 
 pub const max_line_size = 1 << 20
+pub const out_of_memory = "error out of memory"
 const max_heading_size = 32 << 20
 
 pub type Client { pub socket: net.Conn, lines: streams.LineReader }
@@ -43,6 +44,24 @@ pub fn Client.ask_all(edit self, command: Str) -> List<Text> {
   var lines: List<Text> = [@ask(command)]
   while lines[lines.size - 1].cut(' ').0 is not "ok" | "error" { lines.push(@receive()) }
   lines
+}
+
+// Returns how many messages were accepted.
+pub fn Client.publish_until_refused(edit self, payload_size: Size) -> Size {
+  command = "publish shop t k {"x".repeat(payload_size)}"
+  var count: Size = 0
+  loop {
+    reply = @ask(command)
+    if reply == out_of_memory { return count }
+    count += 1
+    ensure(reply == "ok {count}", "a publish is accepted until memory is short")
+  }
+}
+
+pub fn subscriber(port: net.Port, name: Str, topics: Str) -> Client {
+  var client = Client(port)
+  ensure(client.ask("subscribe {name} {topics}") == "ok", "each can subscribe")
+  client
 }
 
 pub fn first_stream(port: net.Port, command: Str) -> List<Int> {

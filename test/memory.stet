@@ -1,8 +1,7 @@
 // Checks the built broker when its memory runs short before its run is full.
 import net
-import ./harness { Client, ensure, first_stream, ids_up_to, with_broker }
+import ./harness { Client, ensure, first_stream, ids_up_to, out_of_memory, with_broker }
 
-const refusal = "error out of memory"
 const search_steps = 4
 
 // Ways to fill the memory. Under `--order topic`, a stalled message holds all that follow it.
@@ -22,18 +21,6 @@ fn subscribe_many(port: net.Port, count: Int) {
   }
 }
 
-// Returns how many messages were accepted.
-fn publish_until_refused(edit shop: Client, payload_size: Size) -> Size {
-  command = "publish shop t k {"x".repeat(payload_size)}"
-  var count: Size = 0
-  loop {
-    reply = shop.ask(command)
-    if reply == refusal { return count }
-    count += 1
-    ensure(reply == "ok {count}", "a publish is accepted until memory is short")
-  }
-}
-
 fn ensure_flush_releases(port: net.Port, count: Size) {
   var client = Client(port)
   ensure(client.ask("flush").starts_with("ok"), "a broker that's short of memory can be flushed")
@@ -50,7 +37,7 @@ fn ensure_replay_is_answered(port: net.Port, count: Size) {
     return ensure(first_stream(port, "subscribe s0 t") == ids_up_to(count), "it was replayed")
   }
 
-  ensure(reply == refusal, "a replay that doesn't fit is refused")
+  ensure(reply == out_of_memory, "a replay that doesn't fit is refused")
   ensure(shop.ask("resume s0 0") == "ok", "the connection carries on")
   ensure(shop.receive_ids() == stream, "a refused replay changes nothing")
 }
@@ -67,7 +54,7 @@ fn ensure_search_is_answered(port: net.Port) -> Int {
       continue
     }
 
-    ensure(reply == refusal, "a step that doesn't fit is refused")
+    ensure(reply == out_of_memory, "a step that doesn't fit is refused")
     ensure(first_stream(port, "resume s0 0") == stream, "a refused step leaves the stream")
     ensure(shop.ask_all("report") == report, "a refused step leaves the report")
     if waiting == 0 {
@@ -102,7 +89,7 @@ fn try_growing_search(port: net.Port) {
 fn try_search_of_load(port: net.Port, load: Load) {
   subscribe_many(port, load.subscribers)
   var shop = Client(port)
-  _ = publish_until_refused(edit shop, load.payload_size)
+  _ = shop.publish_until_refused(load.payload_size)
   _ = shop.ask("flush")
   _ = ensure_search_is_answered(port)
 }
@@ -110,13 +97,13 @@ fn try_search_of_load(port: net.Port, load: Load) {
 fn try_load(port: net.Port, load: Load) {
   subscribe_many(port, load.subscribers)
   var shop = Client(port)
-  count = publish_until_refused(edit shop, load.payload_size)
+  count = shop.publish_until_refused(load.payload_size)
   ensure(
     count * load.subscribers > 20_000 or count * load.payload_size > 16 << 20,
     "it takes a fair load before it refuses",
   )
   if load.payload_size == 0 {
-    ensure(shop.ask("flush t") == refusal, "a topic's flush is refused like a small publish")
+    ensure(shop.ask("flush t") == out_of_memory, "a topic's flush is refused like a small publish")
   }
 
   ensure_flush_releases(port, count)
@@ -135,7 +122,7 @@ fn try_late_subscribers(port: net.Port) {
     var client = Client(port)
     topics = List.filled_by(2000, topic => "{i}-{topic}").join(" ")
     reply = client.ask("subscribe {"{i}".pad_end(255, 'n')} {topics}")
-    if reply == refusal { return ensure_flush_releases(port, 20) }
+    if reply == out_of_memory { return ensure_flush_releases(port, 20) }
     ensure(reply == "ok", "a subscribe is accepted until memory is short")
   }
 
@@ -147,7 +134,7 @@ fn try_empty_flushes(port: net.Port) {
   subscribe_many(port, 1000)
   var shop = Client(port), reply = shop.ask("flush")
   while reply == "ok 0" { reply = shop.ask("flush") }
-  ensure(reply == refusal, "an empty flush is accepted until memory is short")
+  ensure(reply == out_of_memory, "an empty flush is accepted until memory is short")
 
   ensure_replay_is_answered(port, 0)
 }
@@ -170,7 +157,7 @@ fn try_topic_flushes(port: net.Port) {
     reply = shop.ask("flush quiet")
   }
 
-  ensure(count > 0 and reply == refusal, "a topic's flush is accepted until memory is short")
+  ensure(count > 0 and reply == out_of_memory, "a topic's flush is accepted until memory is short")
   ensure(shop.ask("flush").starts_with("ok"), "there's still enough for a plain flush")
   ensure(shop.ask("resume s0 0") == "ok", "a subscriber can resume")
   var ids = List<Int>()

@@ -1,15 +1,9 @@
 // Checks that a crowd of subscribers doesn't slow the built broker. Each time is compared with
 // another from the same machine.
 import net
-import ./harness { Client, ensure, with_broker }
+import ./harness { Client, ensure, subscriber, with_broker }
 
 const max_slowdown = 8
-
-fn subscriber(port: net.Port, name: Str, topics: Str) -> Client {
-  var client = Client(port)
-  ensure(client.ask("subscribe {name} {topics}") == "ok", "each can subscribe")
-  client
-}
 
 // The best of several tries, since other work may interrupt one.
 fn best_time<E>(work: fn(Int) fails E) -> Duration {
