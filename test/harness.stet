@@ -46,10 +46,10 @@ pub fn Client.ask_all(edit self, command: Str) -> List<Text> {
   lines
 }
 
-// Returns how many messages were accepted.
-pub fn Client.publish_until_refused(edit self, payload_size: Size) -> Size {
+// Returns how many messages were accepted, with the `earlier` ones.
+pub fn Client.publish_until_refused(edit self, payload_size: Size, earlier: Size = 0) -> Size {
   command = "publish shop t k {"x".repeat(payload_size)}"
-  var count: Size = 0
+  var count: Size = earlier
   loop {
     reply = @ask(command)
     if reply == out_of_memory { return count }
