@@ -91,19 +91,19 @@ fn parse_post(arguments: Str) -> Post {
   }
 }
 
-pub fn event_line(event: Event) -> Text {
+// The payload is a piece of its own, so that a large one needn't be copied for each subscriber.
+pub fn write_event<E>(event: Event, write: fn(Str) fails E) {
   match event {
-    :message(message) => message_line(message)
-    :flushed => "flushed\n"
-    :flushed_topic(topic) => "flushed {topic.value}\n"
+    :message(message) => {
+      post = message.post
+      gap = if post.payload.is_empty() { "" } else { " " }
+      write("message {message.id} {post.publisher} {post.topic} {post.key else no_key}{gap}")
+      write(post.payload)
+      write("\n")
+    }
+    :flushed => write("flushed\n")
+    :flushed_topic(topic) => write("flushed {topic.value}\n")
   }
-}
-
-fn message_line(message: Message) -> Text {
-  post = message.post
-  gap = if post.payload.is_empty() { "" } else { " " }
-  key = post.key else no_key
-  "message {message.id} {post.publisher} {post.topic} {key}{gap}{post.payload}\n"
 }
 
 // The first line of a report has the options that repeat its run. It's written in pieces, since a

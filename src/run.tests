@@ -2,7 +2,7 @@ import random
 import ./contract { Scope }
 import ./judge
 import ./oddity { Kind }
-import ./protocol
+import ./wire
 import ./timetable
 
 type Pick = a | b
@@ -436,7 +436,7 @@ type Streams = List<List<Text>>
 type FewSteps = List<Step> where it.size <= 16
 
 fn Run.streams(self) -> Streams {
-  @subscribers.keys().sorted().map(name => @all_events(name).map(protocol.event_line))
+  @subscribers.keys().sorted().map(name => @all_events(name).map(wire.event_line))
 }
 
 fn Run.taken(self) -> List<Liberty> { @whole_report().filter(entry => not entry.is_off) }

@@ -3,8 +3,9 @@
 import fnv
 import ./contract { Contract, Duplicates, Losses, Scope }
 import ./message { Name, Post }
-import ./protocol
+import ./wire
 import ./run { Cursor, Run }
+import ./protocol
 
 fn scopes(text: Str) -> List<Scope> {
   text.words().map(word => Scope.read(word) else panic("not a scope"))
@@ -24,7 +25,7 @@ fn publish_all(edit run: Run, from: Int, to: Int) {
 
 fn stream_lines(run: Run, name: Name) -> List<Text> {
   events = run.events(Cursor { name, replay_count: 0, position: 0 }, 1 << 30)
-  events.map(event => protocol.event_line(event))
+  events.map(event => wire.event_line(event))
 }
 
 // Shows each message by its id, and each flush by a bar.

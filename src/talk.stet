@@ -8,9 +8,9 @@ import ./protocol { BadLine, Command }
 import ./run { Cursor, Progress, Refusal, Run }
 
 const max_line_size = 1 << 20
-const page_size = 256  // how many lines are read from the run at a time
+const page_size = 32  // how many lines are read from the run at a time
 const read_size = 8 << 10
-const send_size = 64 << 10                 // how many bytes are gathered for one write
+const send_size = 16 << 10                 // how many bytes are gathered for one write
 const memory_per_topic = 2048              // the most bytes that a subscription adds for each
 const memory_per_line = 4 * max_line_size  // the most that it takes to read one and parse it
 const stream_changed = tasks.Notify.new()  // Each subscriber has one that's derived from its name.
@@ -108,10 +108,21 @@ fn send_events(edit connection: listener.Connection, edit cursor: Cursor) {
     if events.is_empty() { return connection.send(output) }
     cursor.position += events.size
     for event in events {
-      output.add(protocol.event_line(event))
-      if output.size >= send_size { connection.send(replace(edit output, "")) }
+      protocol.write_event(event, piece => gather(edit connection, edit output, piece))
     }
   }
+}
+
+// Joins small pieces for one write. A large one is sent from where it is.
+fn gather(edit connection: listener.Connection, edit output: Text, piece: Str) {
+  claim if succeeds { output.size <= send_size }
+
+  if output.size + piece.size > send_size {
+    connection.send(output)
+    output.clear()
+  }
+
+  if piece.size > send_size { connection.send(piece) } else { output.add(piece) }
 }
 
 // Sends the report as it is now, whatever is published meanwhile. Returns how many entries it has.
@@ -122,20 +133,24 @@ fn send_report(edit connection: listener.Connection) -> Int {
   )
   var output = ""
   protocol.write_heading(contract.value, seed, switches.value, piece => {
-    output.add(piece)
-    if output.size >= send_size { connection.send(replace(edit output, "")) }
+    gather(edit connection, edit output, piece)
   })
 
-  connection.send(output)
   for from in 0..count by page_size {
     entries = shared_state.read(Broker, run => {
       if run.replay_count != replay_count { fail Refusal.replayed }
       run.report(from, min(page_size, count - from))
-    })
+    }) catch refusal {
+      connection.send(output)
+      fail refusal
+    }
 
-    connection.send(entries.map(entry => protocol.report_line(entry)).join(""))
+    for entry in entries {
+      gather(edit connection, edit output, protocol.report_line(entry))
+    }
   }
 
+  connection.send(output)
   count
 }
 
