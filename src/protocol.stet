@@ -140,6 +140,7 @@ fn liberty_line(label: Str, entry: Liberty) -> Text {
 
 pub fn refusal_reason(refusal: Refusal) -> Text {
   match refusal {
+    :second_subscriber => "this connection already has a subscriber"
     :name_taken => "that name has already subscribed"
     :other_topics => "that name had other topics in the replayed input"
     :no_such_subscriber => "that name hasn't subscribed"

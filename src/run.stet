@@ -17,6 +17,7 @@ import ./stream { Plan, Stream }
 pub type Event = message(Message) | flushed | flushed_topic(Frozen<Name>)
 
 pub type Refusal =
+  | second_subscriber
   | name_taken
   | other_topics
   | no_such_subscriber
@@ -202,7 +203,7 @@ pub fn Run.subscribe(edit self, name: Name, topics: Set<Text>) -> Cursor fails R
   Cursor { name, replay_count: @replay_count, position: 0 }
 }
 
-pub fn Run.has_subscriber(self, name: Name) -> Bool { @subscribers.has(name) }
+pub fn Run.has_subscriber(self, name: Str) -> Bool { @subscribers.has(name) }
 
 pub fn Run.subscriber_names(self) -> List<Text> { @subscribers.keys() }
 

@@ -4,6 +4,7 @@ import shared_state { SharedState, Tx }
 import tasks
 import server/config
 import server/listener
+import ./message { max_name_size }
 import ./protocol { BadLine, Command }
 import ./run { Cursor, Progress, Refusal, Run }
 
@@ -77,12 +78,38 @@ fn answer_arrived(edit connection: listener.Connection, edit cursor: Cursor?) {
 }
 
 fn answer(edit connection: listener.Connection, edit cursor: Cursor?, line: [u8]) {
-  command = protocol.parse_command(line)
-  reply = run_command(edit connection, edit cursor, command) catch Refusal(refusal) {
-    "error {protocol.refusal_reason(refusal)}"
+  has_subscriber = cursor is not none
+  reply = match within_memory(() => run_command(protocol.parse_command(line), has_subscriber)) {
+    :done => "ok"
+    :number(number) => "ok {number}"
+    :stream(start) => {
+      cursor = start
+      "ok"
+    }
+    :report => "ok {send_report(edit connection)}"
+    :search(progress) => finish_step(progress)
+  } catch Refusal(refusal) {
+    reason = if refusal is :out_of_memory {
+      refusal_when_short(line, has_subscriber)
+    } else {
+      refusal
+    }
+
+    "error {protocol.refusal_reason(reason)}"
   }
 
   connection.send("{reply}\n")
+}
+
+// A line that there's no memory to parse still gets any refusal that ranks above that one.
+fn refusal_when_short(line: [u8], has_subscriber: Bool) -> Refusal {
+  start = line.first_items(2 * max_name_size).utf8_lossy()
+  shared_state.read(Broker, run => match start.words().list() {
+    ["subscribe", ..] if has_subscriber => Refusal.second_subscriber
+    ["subscribe", name, ..] if run.is_searching() and not run.has_subscriber(name) => :searching
+    ["publish", ..] | ["flush", ..] if run.is_searching() => :searching
+    else => :out_of_memory
+  })
 }
 
 // Sends a subscriber its new events, and waits for a command. Returns none if more come first.
@@ -154,39 +181,30 @@ fn send_report(edit connection: listener.Connection) -> Int {
   count
 }
 
-// Returns the last line of the reply.
-fn run_command(
-  edit connection: listener.Connection,
-  edit cursor: Cursor?,
-  command: Command,
-) -> Text {
+// What a command's reply has to say.
+type Outcome = done | number(Int) | stream(Cursor) | report | search(Progress)
+
+// This never waits, so only one parsed command takes up memory at a time.
+fn run_command(command: Command, has_subscriber: Bool) -> Outcome {
   match command {
-    :publish(post) => "ok {change_run(command, run => run.publish(Frozen.of(post)))}"
-    :flush => "ok {change_run(command, run => run.flush())}"
-    :flush_topic(topic) => "ok {change_run(command, run => run.flush_topic(Frozen.of(topic)))}"
-    :report => "ok {send_report(edit connection)}"
-    :subscribe(_, _) | :resume(_, _) if cursor is not none =>
-      "error this connection already has a subscriber"
-    :subscribe(name, topics) => {
-      cursor = change_run(command, run => run.subscribe(name, topics))
-      "ok"
-    }
-    :resume(name, position) => {
-      cursor = shared_state.read(Broker, run => run.resume(name, position))
-      "ok"
-    }
+    :publish(post) => :number(change_run(command, run => run.publish(Frozen.of(post))))
+    :flush => :number(change_run(command, run => run.flush()))
+    :flush_topic(topic) => :number(change_run(command, run => run.flush_topic(Frozen.of(topic))))
+    :report => :report
+    :subscribe(_, _) | :resume(_, _) if has_subscriber => fail Refusal.second_subscriber
+    :subscribe(name, topics) => :stream(change_run(command, run => run.subscribe(name, topics)))
+    :resume(name, position) => :stream(shared_state.read(Broker, run => run.resume(name, position)))
     :replay(off) => {
       change_run(command, run => run.replay(off))
-      "ok"
+      :done
     }
-    :search => finish_step(command, change_run(command, run => run.start_search()))
-    :verdict(trial, verdict) =>
-      finish_step(command, change_run(command, run => run.judge(trial, verdict)))
+    :search => :search(change_run(command, run => run.start_search()))
+    :verdict(trial, verdict) => :search(change_run(command, run => run.judge(trial, verdict)))
   }
 }
 
 // Takes a search on to its next trial or its end, and returns the reply.
-fn finish_step(command: Command, take start: Progress) -> Text {
+fn finish_step(take start: Progress) -> Text {
   var progress = start
   loop {
     progress = match progress {
@@ -198,7 +216,7 @@ fn finish_step(command: Command, take start: Progress) -> Text {
       :unfinished(work) => {
         // Replays with no break between them could pass the listener's limit on CPU time.
         if not tasks.yield_now() { fail listener.EndReason.draining }
-        change_run(command, run => run.carry_on(work))
+        within_memory(() => change_run(:search, run => run.carry_on(work)))
       }
     }
   }
@@ -225,18 +243,20 @@ fn memory_needed(run: Run, command: Command) -> Int? {
   growth + run.flush_memory()
 }
 
-// A change that runs out of memory is dropped and refused, and its connection carries on.
 fn change_run<R: Copy + Owned>(
   command: Command,
   change: pure fn(edit Run) -> R fails Refusal,
 ) -> R {
-  tasks.isolated(() => {
-    if not has_memory_for(command) { fail Refusal.out_of_memory }
-    shared_state.change(Broker, (run, tx) => {
-      wake_subscribers(run, command, edit tx)
-      change(edit run)
-    })
-  }) catch tasks.StopReport(report) {
+  if not has_memory_for(command) { fail Refusal.out_of_memory }
+  shared_state.change(Broker, (run, tx) => {
+    wake_subscribers(run, command, edit tx)
+    change(edit run)
+  })
+}
+
+// Work that runs out of memory is dropped and refused, and its connection carries on.
+fn within_memory<R: Copy + Owned, E: Copy>(work: concurrent fn() -> R fails E | Refusal) -> R {
+  tasks.isolated(work) catch tasks.StopReport(report) {
     if report.reason is :memory and not report.had_side_effect { fail Refusal.out_of_memory }
     fail listener.EndReason.stopped(report.reason)
   }
