@@ -4,16 +4,17 @@ import shared_state { SharedState, Tx }
 import tasks
 import server/config
 import server/listener
+import ./line { Line }
 import ./message { max_name_size }
 import ./protocol { BadLine, Command }
 import ./run { Cursor, Progress, Refusal, Run }
 
 const max_line_size = 1 << 20
-const page_size = 32  // how many lines are read from the run at a time
-const read_size = 8 << 10
+const page_size = 32                       // how many lines are read from the run at a time
+const read_size = 8 << 10                  // how many bytes of a line are read at a time
 const send_size = 16 << 10                 // how many bytes are gathered for one write
 const memory_per_topic = 2048              // the most bytes that a subscription adds for each
-const memory_per_line = 4 * max_line_size  // the most that it takes to read one and parse it
+const memory_per_line = 3 * max_line_size  // kept spare, to read a long command and parse it
 const stream_changed = tasks.Notify.new()  // Each subscriber has one that's derived from its name.
 
 pub shared port Broker = SharedState<Run>
@@ -25,85 +26,96 @@ pub const options: listener.Options = listener.Options {
   memory_per_connection: 2 * max_line_size,
 }
 
+data Session {
+  cursor: Cursor? = none,  // if the connection has a subscriber
+  line: Line = Line(),     // as much of the next command as has been read
+}
+
 pub fn handle_connection(edit connection: listener.Connection) {
-  var cursor: Cursor? = none
-  answer_all(edit connection, edit cursor) catch ending {
+  var session = Session {}
+  answer_all(edit connection, edit session) catch ending {
     match ending {
       // A bad line closes the connection, since the client may be speaking some other protocol.
       BadLine(bad_line) => connection.send("error {bad_line.reason()}\n")
 
       // A replayed stream needs a new connection, since on this one it would repeat messages.
       Refusal(_) => {
-        answer_arrived(edit connection, edit cursor)
+        answer_arrived(edit connection, edit session)
         connection.send("replayed\n")
       }
       listener.EndReason(reason) => {
-        if reason is :aborted { answer_arrived(edit connection, edit cursor) }
+        if reason is :aborted { answer_arrived(edit connection, edit session) }
         fail reason
       }
     }
   }
 }
 
-fn answer_all(edit connection: listener.Connection, edit cursor: Cursor?) {
+fn answer_all(edit connection: listener.Connection, edit session: Session) {
   loop {
-    line = next_line(edit connection, edit cursor) else continue
+    if not read_more(edit connection, edit session) { continue }
 
     // A client may only listen, or sit in a debugger. TCP keepalive drops a dead one.
     connection.idle_timeout = forever
-    answer(edit connection, edit cursor, line)
+    answer(edit connection, edit session)
   }
 }
 
 // Carries out the whole commands that are left on a connection that's ending, up to any bad line.
 // It reads from the socket itself, since a Connection won't read once a send has failed.
-fn answer_arrived(edit connection: listener.Connection, edit cursor: Cursor?) {
+fn answer_arrived(edit connection: listener.Connection, edit session: Session) {
   var input = copy connection.buffered()
   connection.skip(input.size)
   while tasks.yield_now() {
     if input.find('\n') is some(end) {
-      line = input[..end].strip_suffix("\r") else input[..end]
-      if line.size > max_line_size { return }
-      answer(edit connection, edit cursor, line) catch failure {
+      session.add(input[..end].strip_suffix("\r") else input[..end]) catch _ { return }
+      answer(edit connection, edit session) catch failure {
         if failure is not listener.EndReason(:aborted) { return }
       }
 
       input.remove_range(0, end + 1)
+    } else if input.size > read_size {
+      session.add(input[..read_size]) catch _ { return }
+      input.remove_range(0, read_size)
     } else {
-      if input.size > max_line_size + 1 { return }
       :ok(count) = Net.read_some(connection.socket, edit input, read_size) else return
       if count == 0 { return }
     }
   }
 }
 
-fn answer(edit connection: listener.Connection, edit cursor: Cursor?, line: [u8]) {
-  has_subscriber = cursor is not none
-  reply = match within_memory(() => run_command(protocol.parse_command(line), has_subscriber)) {
+// Carries out the line that has been read, before it sends anything.
+fn answer(edit connection: listener.Connection, edit session: Session) {
+  reply = match session.run_line() {
     :done => "ok"
     :number(number) => "ok {number}"
     :stream(start) => {
-      cursor = start
+      session.cursor = start
       "ok"
     }
     :report => "ok {send_report(edit connection)}"
     :search(progress) => finish_step(progress)
   } catch Refusal(refusal) {
-    reason = if refusal is :out_of_memory {
-      refusal_when_short(line, has_subscriber)
-    } else {
-      refusal
-    }
-
-    "error {protocol.refusal_reason(reason)}"
+    "error {protocol.refusal_reason(refusal)}"
   }
 
   connection.send("{reply}\n")
 }
 
-// A line that there's no memory to parse still gets any refusal that ranks above that one.
-fn refusal_when_short(line: [u8], has_subscriber: Bool) -> Refusal {
-  start = line.first_items(2 * max_name_size).utf8_lossy()
+fn Session.run_line(edit self) -> Outcome {
+  line = replace(edit @line, Line())
+  has_subscriber = @cursor is not none
+  within_memory(() => {
+    command = protocol.parse_command(line.bytes() else fail Refusal.out_of_memory)
+    run_command(command, has_subscriber)
+  }) catch Refusal(:out_of_memory) {
+    fail refusal_when_short(line, has_subscriber)
+  }
+}
+
+// A line that there's no memory to read or parse still gets any refusal that ranks above that one.
+fn refusal_when_short(line: Line, has_subscriber: Bool) -> Refusal {
+  start = line.start.first_items(2 * max_name_size).utf8_lossy()
   shared_state.read(Broker, run => match start.words().list() {
     ["subscribe", ..] if has_subscriber => Refusal.second_subscriber
     ["subscribe", name, ..] if run.is_searching() and not run.has_subscriber(name) => :searching
@@ -112,17 +124,32 @@ fn refusal_when_short(line: [u8], has_subscriber: Bool) -> Refusal {
   })
 }
 
-// Sends a subscriber its new events, and waits for a command. Returns none if more come first.
-fn next_line(edit connection: listener.Connection, edit cursor: Cursor?) -> List<u8>? {
-  edit reader = cursor else {
-    connection.mark_idle()
-    return connection.read_line(max_line_size)
+// Returns whether the session's line has now ended.
+fn read_more(edit connection: listener.Connection, edit session: Session) -> Bool {
+  last_piece = next_line(edit connection, edit session) catch listener.EndReason(:too_long) {
+    // This leaves at least a byte, so the connection still times what follows as part of a line.
+    session.add(connection.buffered()[..read_size])
+    connection.skip(read_size)
+    return false
   }
 
-  send_events(edit connection, edit reader)
-  connection.mark_idle()
+  session.add(last_piece else return false)
+  true
+}
+
+fn Session.add(edit self, take piece: List<u8>) {
+  if @line.size + piece.size > max_line_size { fail listener.EndReason.too_long }
+  @line.add(piece, has_memory_to_read)
+}
+
+// Sends a subscriber its new events, and waits for the rest of a line. Returns none if more events
+// come first.
+fn next_line(edit connection: listener.Connection, edit session: Session) -> List<u8>? {
+  if edit session.cursor is some(cursor) { send_events(edit connection, edit cursor) }
+  if session.line.size == 0 { connection.mark_idle() }
+  reader = session.cursor else return connection.read_line(read_size)
   connection.read_line_or(
-    max_line_size,
+    read_size,
     stream_changed.derive_from_text(reader.name),
     () => shared_state.read(Broker, run => run.has_news(reader)),
   )
@@ -220,6 +247,12 @@ fn finish_step(take start: Progress) -> Text {
       }
     }
   }
+}
+
+// A client may stall partway through a long line, so that has to leave enough for a flush too.
+fn has_memory_to_read() -> Bool {
+  bytes = shared_state.read(Broker, run => if run.is_flushed { 0 } else { run.flush_memory() })
+  config.has_memory_for_growth(bytes)
 }
 
 fn has_memory_for(command: Command) -> Bool {
