@@ -16,6 +16,7 @@ None.
 10. A run that never uses `flush TOPIC` gives the same deliveries and report as it did before there was such a command, apart from the quotes in a heading.
 11. A heading's options, pasted into a POSIX shell, repeat its run and do nothing else, whatever my subscribers are called.
 12. Every whole command that can still be read from my connection is carried out, in order, even if its reply can't be delivered. That stops at a line that isn't a command.
+13. A command that's within the limits gets a reply, even if it's a refusal, so long as I stay connected and read.
 
 ## Other rules
 - Order per `key` reaches across topics, and order per `topic+key` doesn't.
@@ -48,7 +49,8 @@ None.
 - While a trial waits, input gets `error a search is going on` even if the run is full or memory is short. But a `subscribe` on a subscriber's connection gets its usual error.
 - A verdict takes effect when the next trial starts or the search ends. If a replay or another verdict gets there first, it gets `error no such trial`.
 - A full run refuses a plain `flush` only if nothing has been published since the last plain one. It refuses `flush TOPIC` as it would a publish.
-- If memory runs short before the run is full, the commands that a full run would refuse get `error out of memory`. That starts while there's still enough to flush what's held.
+- If memory runs short before the run is full, the commands that a full run would refuse get `error out of memory`. That starts while there's still enough to flush and deliver what was accepted.
+- When memory is short, any line of over 8 KB may get `error out of memory` without being parsed. Its connection carries on, even if the line wasn't a command. Other clients' unfinished lines count toward the shortage.
 - A connection whose first line looks like HTTP, as `subscribe ann HTTP/1.1` does, is closed with no reply.
 - A connection has a minute to send its first command, and can then be idle for any time between commands.
 - A client is cut off if it's silent for a minute partway through a line, or reads nothing for a minute while a send to it is blocked. A subscriber can then `resume`. The commands that it has sent by then are still carried out.

@@ -14,7 +14,7 @@ const page_size = 32                       // how many lines are read from the r
 const read_size = 8 << 10                  // how many bytes of a line are read at a time
 const send_size = 16 << 10                 // how many bytes are gathered for one write
 const memory_per_topic = 2048              // the most bytes that a subscription adds for each
-const memory_per_line = 3 * max_line_size  // kept spare, to read a long command and parse it
+const memory_per_line = 2 * max_line_size  // what it takes to join the pieces of one and parse it
 const stream_changed = tasks.Notify.new()  // Each subscriber has one that's derived from its name.
 
 pub shared port Broker = SharedState<Run>
@@ -251,13 +251,18 @@ fn finish_step(take start: Progress) -> Text {
 
 // A client may stall partway through a long line, so that has to leave enough for a flush too.
 fn has_memory_to_read() -> Bool {
-  bytes = shared_state.read(Broker, run => if run.is_flushed { 0 } else { run.flush_memory() })
-  config.has_memory_for_growth(bytes)
+  has_spare(shared_state.read(Broker, run => if run.is_flushed { 0 } else { run.flush_memory() }))
 }
 
 fn has_memory_for(command: Command) -> Bool {
   bytes = shared_state.read(Broker, run => memory_needed(run, command)) else return true
-  config.has_memory_for_growth(bytes + memory_per_line)
+  has_spare(bytes + memory_per_line)
+}
+
+// Leaves room for the buffers of every connection that may yet open. Each can hold 128 KB, and
+// half of that fits between where growth stops, at 70% of memory, and where changes do, at 75%.
+fn has_spare(bytes: Int) -> Bool {
+  config.has_memory_for_growth(bytes + options.effective_max_connections() * (64 << 10))
 }
 
 // A command that adds to the run has to leave enough memory for a flush. This is none for those
