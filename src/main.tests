@@ -686,13 +686,43 @@ test "clients that race to flush their own topics each have theirs settled" with
 }
 
 test "a connection has a minute to send its first command, or the rest of a line" with scenarios {
-  (start, reply, rest) = each(("", "", "flush\n"), ("flush\nflu", "ok 0\n", "sh\n"))
+  (start, reply, rest) = each(
+    ("", "", "flush\n"),
+    ("flush\nflu", "ok 0\n", "sh\n"),
+    ("flush\n{"flush".pad_end(8193)}", "ok 0\n", "\n"),
+    ("flush\n{"flush".pad_end(16_384)}", "ok 0\n", "\n"),
+  )
   with_server("", () => {
     expect send("slow", start) == reply and send("silent", start) == reply
     wait(55s)
     expect send("slow", rest) == "ok 0\n"
     wait(10s)
     expect write_bytes("silent", "", 1s).is_closed()
+  })
+}
+
+// A line is read in pieces of 8,192 bytes.
+test "a long line comes whole, wherever its pieces end" with scenarios {
+  (ending, is_subscriber) = (each("\n", "\r\n"), each(false, true))
+  with_server("--off *:*:*", () => {
+    expect send("ann", "subscribe ann t\n") == "ok\n"
+    if is_subscriber { expect send("shop", "subscribe shop other\n") == "ok\n" }
+    for at, size in [8190, 8191, 8192, 8193, 16_383, 16_384, 16_385, 40_000] {
+      command = "publish p t k {"茶".repeat((size - 14) / 3)}{"x".repeat((size - 14) % 3)}"
+      expect send("shop", "{command}{ending}") == "ok {at + 1}\n"
+      expect receive("ann") == "{command.replace("publish", "message {at + 1}")}\n"
+    }
+  })
+}
+
+test "a subscriber that stops partway through a long line gets its stream for a minute"
+    with scenarios {
+  with_server("", () => {
+    expect send("ann", "subscribe ann t\npublish p t k {"x".repeat(20_000)}") == "ok\n"
+    wait(50s)
+    expect send("shop", "flush\n") == "ok 0\n" and receive("ann") == "flushed\n"
+    wait(15s)
+    expect write_bytes("ann", "", 1s).is_closed()
   })
 }
 
