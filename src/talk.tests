@@ -52,3 +52,8 @@ test "the commands that need spare memory are those that a full run refuses" (st
     expect needs_memory == (apply(edit run, step.command()) == Refusal.full)
   }
 }
+
+// The listener gives half of the memory to connections.
+test "the 2 GB that README.md asks for has room for a run's subscribers and 20 other clients" {
+  expect 2_000_000_000 / 2 / options.memory_per_connection >= quota.per_run.subscribers + 20
+}
