@@ -23,7 +23,9 @@ pub const options: listener.Options = listener.Options {
   shutdown_timeout: 4s,
   read_timeout: 60s,
   files_per_connection: 0,
-  memory_per_connection: 2 * max_line_size,
+
+  // This only sets how many fit. It's far more than one holds, to leave most memory for the run.
+  memory_per_connection: 896 << 10,
 }
 
 data Session {
@@ -270,7 +272,7 @@ fn has_spare(bytes: Int) -> Bool {
 fn memory_needed(run: Run, command: Command) -> Int? {
   if run.is_searching() { return none }  // Nothing can be added.
   growth = match command {
-    :publish(post) => post.size()
+    :publish(post) => min(post.size(), read_size)  // Any more takes the place of its line's pieces.
     :flush_topic(topic) => topic.size
     :subscribe(name, topics) if not run.has_subscriber(name) => topics.size * memory_per_topic
     :flush if run.is_flushed => 0
