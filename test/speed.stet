@@ -1,5 +1,5 @@
-// Checks that a crowd of subscribers doesn't slow the built broker. Each time is compared with
-// another from the same machine.
+// Checks that a crowd of subscribers or a backlog doesn't slow the built broker. Each time is
+// compared with another from the same machine.
 import net
 import ./harness { Client, ensure, subscriber, with_broker }
 
@@ -51,4 +51,35 @@ fn try_listening_crowd(port: net.Port) {
   }
 }
 
-fn main() { with_broker("", try_listening_crowd) }
+// With these flags, the first 10,000 messages of a topic leave 4,394 deliveries held.
+const backlog_flags = "--order topic --duplicates ordered --seed 113"
+
+// The input follows a backlog that it doesn't release. With every liberty off, nothing is held.
+fn try_backlog(port: net.Port, input: Str) {
+  _ = subscriber(port, "ann", "a b c")
+  var shop = Client(port)
+  for batch in ("publish shop a k\n".repeat(10_000) + input).lines().chunks(1000) {
+    shop.socket.add("{batch.join("\n")}\n")
+    for _ in batch {
+      ensure(shop.receive().starts_with("ok "), "each command is accepted")
+    }
+  }
+
+  prompt = best_time(_ => ensure(shop.ask("replay *:*:*") == "ok", "it replays"))
+  held = best_time(_ => ensure(shop.ask("replay") == "ok", "it replays"))
+  Log.line("a replay took {prompt} with nothing held, and {held} with a backlog")
+  ensure(held < prompt * max_slowdown, "a backlog doesn't slow a replay")
+}
+
+fn main() {
+  with_broker("", try_listening_crowd)
+  for round in [
+    "flush b\n".repeat(100),
+    "flush b\nflush c\n".repeat(50),
+    "publish shop a k\n" + "flush b\n".repeat(100),
+    "publish shop b k\n" + "flush b\n".repeat(100),
+    "publish shop b k\nflush b\n".repeat(50),
+  ] {
+    with_broker(backlog_flags, port => try_backlog(port, round.repeat(300)))
+  }
+}
