@@ -41,6 +41,7 @@ None.
 - Each replay's list replaces the last one's, and also applies to what's published afterward.
 - A replay is refused if a pattern names a subscriber or a message but matches no liberty. `--off` and `--only` can't be checked in that way.
 - A replay cuts off a stream or a report that's still being sent. The stream ends with `replayed`, and the report with an error.
+- A replay has no time limit, and other clients wait while it runs.
 - The same run and verdicts give the same trials.
 - A search knows only its own verdicts, since the client may have changed since an earlier one.
 - A search that ends at once still replays the run, so its subscribers are sent `replayed`.

@@ -24,6 +24,9 @@ pub const options: listener.Options = listener.Options {
   read_timeout: 60s,
   files_per_connection: 0,
 
+  // The size of a run bounds a replay's work, which a slow machine has to be left to finish.
+  limits: tasks.Limits { cpu: :per_slice(forever) },
+
   // This only sets how many fit. It's far more than one holds, to leave most memory for the run.
   memory_per_connection: 896 << 10,
 }
@@ -243,7 +246,7 @@ fn finish_step(take start: Progress) -> Text {
         return "{lines.join("")}ok found {blamed.size}"
       }
       :unfinished(work) => {
-        // Replays with no break between them could pass the listener's limit on CPU time.
+        // Other clients are answered between replays.
         if not tasks.yield_now() { fail listener.EndReason.draining }
         within_memory(() => change_run(:search, run => run.carry_on(work)))
       }
