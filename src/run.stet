@@ -74,10 +74,11 @@ fn Subscriber.flush(edit self) -> Size {
 }
 
 // Returns how many deliveries it released.
-fn Subscriber.flush_topic(edit self, topic: Frozen<Name>) -> Size {
+fn Subscriber.flush_topic(edit self, topic: Frozen<Name>, is_settled: Bool) -> Size {
+  proved require if is_settled { holds_none_of(self, topic.value) }
   claim is_topic_released(old self, self, topic)
 
-  released = @stream.flush_topic(topic.value)
+  released = if is_settled { List<Message>() } else { @stream.flush_topic(topic.value) }
   deliver(edit @events, released)
   @events.push(:flushed_topic(topic))
   released.size
@@ -112,6 +113,10 @@ pub type Run {
 
   // Each topic's subscribers. They're sorted, so it doesn't matter which of them connected first.
   audiences: Table<Text, List<Name>> = Table(),
+
+  // The topics that have had no publish since their own flush. Another flush of one needn't look
+  // through what's held, which in a replay could take most of the time.
+  settled: Table<Text, ()> = Table(),
 }
   claim @published.size == @message_count
     and every at, message in @published { message.id == at + 1 }
@@ -122,6 +127,11 @@ pub type Run {
     }
   }
   claim if @is_flushed { holds_nothing(@subscribers) }
+  claim every topic: Text, name: Text {
+    if @settled.has(topic) and @subscribers.get(name) is some(subscriber) {
+      holds_none_of(subscriber, topic)
+    }
+  }
   claim if @search is not none { @is_flushed }
   // With every liberty off, each message comes once, at once and in order.
   claim if @switches.off.has(every_liberty) { are_prompt(@subscribers) }
@@ -159,6 +169,7 @@ pub fn Run.visit_tables(edit self, edit visitor: Visitor) {
   @inputs.visit(edit visitor)
   @liberties.visit(edit visitor)
   @audiences.visit(edit visitor)
+  @settled.visit(edit visitor)
   prove every topic: Text {
     identical(@audiences.get(topic), (old @audiences).get(topic))
   }
@@ -271,6 +282,7 @@ pub fn Run.publish(edit self, post: Frozen<Post>) -> Int fails Refusal uses noth
   @spend(Quota { steps: 1 + audience.size, bytes: post.value.size() })
   @inputs.push_back(:publish(post))
   @is_flushed = false
+  @settled.remove(post.topic)
   @message_count += 1
   message = Message { id: @message_count, post }
   @published = proof_only(@published + [message])
@@ -419,23 +431,41 @@ pub fn Run.flush_topic(edit self, topic: Frozen<Name>) -> Int fails Refusal uses
   audience = copy (@audiences.get(topic.value) else [])
   @spend(Quota { steps: 1 + audience.size, bytes: topic.value.size })
   @inputs.push_back(:flush_topic(topic))
-  flush_audience(edit @subscribers, audience, topic)
+  is_settled = @settled.has(topic.value)
+  if not is_settled and not audience.is_empty() { @settled.put(topic.value, ()) }
+  count = flush_audience(edit @subscribers, audience, topic, is_settled)
+
+  // Nobody else held any of the topic, since a stream holds only what it was offered.
+  prove every name: Text {
+    if @subscribers.get(name) is some(subscriber) and not subscriber.topics.value.has(topic.value) {
+      holds_none_of(subscriber, topic.value)
+    }
+  } by {
+    holds_only_its_topics(old self, name, topic.value)
+  }
+
+  count
 }
 
 fn flush_audience(
   edit subscribers: Table<Text, Subscriber>,
   audience: [Name],
   topic: Frozen<Name>,
+  is_settled: Bool,
 ) -> Int {
   proved require every name: Text { audience.count(each => each == name) <= 1 }
-  proved require every name in audience { subscribers.has(name) }
+  proved require every name in audience {
+    subscribers.get(name) is some(subscriber)
+      and (not is_settled or holds_none_of(subscriber, topic.value))
+  }
+
   claim are_topic_released(old subscribers, subscribers, audience, topic)
 
   var count = 0
   for done, name in audience {
     invariant are_topic_released(old subscribers, subscribers, audience[..done], topic)
 
-    count += subscribers.at_to_edit(name).flush_topic(topic)
+    count += subscribers.at_to_edit(name).flush_topic(topic, is_settled)
   }
 
   count

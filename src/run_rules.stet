@@ -114,6 +114,7 @@ spec fn is_offered(was: Subscriber, now: Subscriber, message: Message) -> Bool {
   has_same_terms(was, now)
     and now.stream.offered == was.stream.offered + [message]
     and now.stream.last_id == message.id
+    and (every each in now.stream.holding() { each == message or was.stream.holding().has(each) })
     and was.events.items.is_prefix_of(now.events.items)
 }
 
@@ -138,6 +139,21 @@ spec fn are_offered(
 spec fn holds_nothing(subscribers: Table<Text, Subscriber>) -> Bool {
   every name: Text {
     if subscribers.get(name) is some(subscriber) { subscriber.stream.holding().is_empty() }
+  }
+}
+
+spec fn holds_none_of(subscriber: Subscriber, topic: Text) -> Bool {
+  every message in subscriber.stream.holding() { message.post.topic != topic }
+}
+
+proof fn holds_only_its_topics(run: Run, name: Text, topic: Text) {
+  claim if run.subscribers.get(name) is some(subscriber)
+      and not subscriber.topics.value.has(topic) {
+    holds_none_of(subscriber, topic)
+  }
+
+  if run.subscribers.get(name) is some(subscriber) {
+    prove every message in subscriber.stream.holding() { subscriber.stream.offered.has(message) }
   }
 }
 
@@ -173,6 +189,7 @@ spec fn is_topic_released(was: Subscriber, now: Subscriber, topic: Frozen<Name>)
   has_same_terms(was, now)
     and now.events.items == was.events.items + events_of(gone) + [Event.flushed_topic(topic)]
     and stream.settles_topic(was.stream, now.stream, topic.value, gone)
+    and (every each in now.stream.holding() { was.stream.holding().has(each) })
     and now.stream.offered == was.stream.offered
     and now.stream.last_id == was.stream.last_id
     and identical(now.chooser, was.chooser)

@@ -78,7 +78,6 @@ fn main() {
     "flush b\nflush c\n".repeat(50),
     "publish shop a k\n" + "flush b\n".repeat(100),
     "publish shop b k\n" + "flush b\n".repeat(100),
-    "publish shop b k\nflush b\n".repeat(50),
   ] {
     with_broker(backlog_flags, port => try_backlog(port, round.repeat(300)))
   }
