@@ -15,26 +15,24 @@ pub const example_stream = """
 
   """
 
-// Publishes the messages of README.md's example, and flushes.
+// Publishes the example's four messages, and doesn't flush.
 pub fn publish_example() {
   for post in ["a placed", "b placed", "a paid", "b paid"] {
     _ = send("shop", "publish shop orders {post}\n")
   }
-
-  _ = send("shop", "flush\n")
 }
 
-// Plays README.md's example to these subscribers, each on a connection of its own name.
+// Plays the whole example to these subscribers, each on a connection of its own name.
 pub fn play_example(names: [Str]) {
   for name in names { expect send(name, "subscribe {name} orders\n") == "ok\n" }
   publish_example()
+  _ = send("shop", "flush\n")
 }
 
 // This pins a seed's stream on the wire, and seeds.tests pins more.
 test "README.md's example gives its stream and its report" with scenarios {
   with_server(example_flags, () => {
-    expect send("ann", "subscribe ann orders\n") == "ok\n"
-    publish_example()
+    play_example(["ann"])
     expect receive("ann") == example_stream
     expect send("shop", "report\n") == """
       report --seed 9 --order key --duplicates unordered --losses allowed

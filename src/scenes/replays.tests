@@ -2,12 +2,11 @@
 import tasks
 import server/scenarios { close, write_bytes }
 import ../main { receive, send, with_server }
-import ./example { example_flags, example_stream, publish_example }
+import ./example { example_flags, example_stream, play_example }
 
 test "a replay ends a subscriber's connection, and a new one gets the new stream" with scenarios {
   with_server(example_flags, () => {
-    expect send("ann", "subscribe ann orders\n") == "ok\n"
-    publish_example()
+    play_example(["ann"])
     expect receive("ann") == example_stream
 
     expect send("shop", "replay ann:1:drop\n") == "ok\n"
@@ -27,10 +26,9 @@ test "every liberty in a list is switched off, on the command line or in a repla
   cut = each(0, 2, 5)
   flags = ids[..cut].map(id => " --off {id}").join("")
   with_server("{example_flags}{flags}", () => {
-    expect send("early", "subscribe ann orders\n") == "ok\n"
-    publish_example()
+    play_example(["ann"])
     expect send("shop", "replay {ids[cut..].join(" ")}\n") == "ok\n"
-    expect send("ann", "subscribe ann orders\n") == """
+    expect send("again", "subscribe ann orders\n") == """
       ok
       message 1 shop orders a placed
       message 2 shop orders b placed
@@ -44,13 +42,13 @@ test "every liberty in a list is switched off, on the command line or in a repla
 
 test "each replay ends the streams, and lets a name subscribe once more and resume" with scenarios {
   with_server(example_flags, () => {
-    expect send("ann-0", "subscribe ann orders\n") == "ok\n"
-    publish_example()
-    expect receive("ann-0") == example_stream
+    play_example(["ann"])
+    expect receive("ann") == example_stream
     for round in 1..=3 {
       expect send("shop", "replay\n") == "ok\n"
-      expect receive("ann-{round - 1}") == "replayed\n"
-      expect send("ann-{round}", "subscribe ann orders\n") == "ok\n{example_stream}"
+      expect receive("ann") == "replayed\n"
+      close("ann")
+      expect send("ann", "subscribe ann orders\n") == "ok\n{example_stream}"
       expect send("other-{round}", "subscribe ann orders\nresume ann 5\n")
         == "error that name has already subscribed\nok\nflushed\n"
     }
@@ -59,8 +57,7 @@ test "each replay ends the streams, and lets a name subscribe once more and resu
 
 test "a replay that names a liberty wrongly changes nothing" with scenarios {
   with_server(example_flags, () => {
-    expect send("ann", "subscribe ann orders\n") == "ok\n"
-    publish_example()
+    play_example(["ann"])
     expect send("shop", "replay *:*:ghost ann:1:drop ann:2:drop\n")
       == "error no liberty matches ann:2:drop\n"
     typo = each("bob:*:*", "*:5:*", "ann:*:ghost")

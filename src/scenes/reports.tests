@@ -1,21 +1,19 @@
 // Reports, their headings, and the options that switch liberties off.
 import server/scenarios { wait, write_bytes }
 import ../main { outline, receive, send, with_server }
-import ./example { example_flags, example_heading, example_stream, publish_example }
+import ./example { example_flags, example_heading, example_stream, play_example }
 import ./reader { read_liberty }
 
 // The report and the stream that README.md's example leaves after some replays.
 fn replayed_example(name: Str, replays: Str) -> Text {
-  expect send("early", "subscribe {name} orders\n") == "ok\n"
-  publish_example()
+  play_example([name])
   for line in replays.lines() { expect send("shop", "{line}\n") == "ok\n" }
   send("late", "report\nsubscribe {name} orders\n")
 }
 
 test "a liberty can be switched off from the command line" with scenarios {
   with_server("{example_flags} --off ann:1:drop", () => {
-    expect send("ann", "subscribe ann orders\n") == "ok\n"
-    publish_example()
+    play_example(["ann"])
     expect receive("ann") == "message 1 shop orders a placed\n{example_stream}"
     expect send("shop", "report\n").lines()[1..3] == ["off ann:1:drop", "taken ann:2:delay wait=2"]
   })
@@ -23,8 +21,7 @@ test "a liberty can be switched off from the command line" with scenarios {
 
 test "--only holds through every replay, and more can be switched off" with scenarios {
   with_server("{example_flags} --off *:*:echo --only ann:4:* --only *:*:drop", () => {
-    expect send("ann", "subscribe ann orders\n") == "ok\n"
-    publish_example()
+    play_example(["ann"])
     expect outline(receive("ann")) == "2 3 4 4 flushed"
     expect outline(send("second", "replay ann:1:drop\nsubscribe ann orders\n"))
       == "ok ok 1 2 3 4 4 flushed"

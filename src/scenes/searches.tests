@@ -3,7 +3,7 @@ import tasks
 import server/scenarios { close }
 import ../judge
 import ../main { outline, receive, send, with_server }
-import ./example { example_flags, example_heading, example_stream, play_example }
+import ./example { example_flags, example_heading, example_stream, play_example, publish_example }
 import ./reader { read_event }
 
 data Trial { streams: List<List<Int>>, report: Text }
@@ -143,10 +143,7 @@ test "a heading quotes a name that a shell would change, and the other lines don
 test "a waiting trial takes no input, outlasts refusals, and gives way to a replay" with scenarios {
   with_server(example_flags, () => {
     expect send("early", "subscribe ann orders\n") == "ok\n"
-    for post in ["a placed", "b placed", "a paid", "b paid"] {
-      _ = send("shop", "publish shop orders {post}\n")
-    }
-
+    publish_example()
     expect send("leaver", "verdict 1 pass\nsearch\n") == "error no such trial\nerror flush first\n"
     _ = send("shop", "flush\n")
     expect send("leaver", "search\n") == "ok trial 1\n"

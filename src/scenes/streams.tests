@@ -73,6 +73,7 @@ test "a subscriber that was away can resume from any line" with scenarios {
     expect send("ann", "subscribe ann orders\n") == "ok\n"
     close("ann")
     publish_example()
+    _ = send("shop", "flush\n")
 
     count = each(0, 4, 6)
     rest = example_stream.lines()[count..].map(line => "{line}\n").join("")
