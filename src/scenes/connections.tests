@@ -1,6 +1,28 @@
-// Long lines, time limits and shutting down.
+// Odd and long lines, time limits and shutting down.
 import server/scenarios { checkpoint, send_sigterm, wait, write_bytes }
 import ../main { receive, send, with_server }
+import ./example { example_flags, example_stream, publish_example }
+
+test "a tab or a form feed after flush is white space, but a vertical tab isn't" with scenarios {
+  space = each("\t", "\u{c}")
+  with_server(example_flags, () => {
+    expect send("ann", "subscribe ann orders\n") == "ok\n"
+    publish_example()
+    refusal = write_bytes("typist", "flush \u{b}\n", 1s)
+    expect refusal.bytes() == "error usage: flush [TOPIC]\n" and refusal.is_closed()
+    expect send("shop", "flush {space}\n") == "ok 2\n"
+    expect receive("ann") == example_stream
+  })
+}
+
+test "a line that looks like HTTP closes the connection only if it's the first" with scenarios {
+  with_server("", () => {
+    ending = write_bytes("browser", "subscribe ann HTTP/1.1\n", 1s)
+    expect ending.bytes() == "" and ending.is_closed()
+    expect send("ann", "flush\n") == "ok 0\n"
+    expect send("ann", "subscribe ann HTTP/1.1\n") == "ok\n"
+  })
+}
 
 // A line is read in pieces of 8,192 bytes.
 test "a long line comes whole, wherever its pieces end" with scenarios {

@@ -19,6 +19,18 @@ test "a liberty can be switched off from the command line" with scenarios {
   })
 }
 
+test "liberties that are joined by a comma are one pattern, which matches nothing" with scenarios {
+  joined = "ann:1:drop,ann:2:delay"
+  with_server("{example_flags} --off {joined}", () => {
+    play_example(["ann"])
+    expect receive("ann") == example_stream
+    report = send("shop", "report\n").lines()
+    expect report[0] == "{example_heading} --off='{joined}'"
+    expect report.count(line => line.starts_with("taken ")) == 5 and report.last() == "ok 5"
+    expect send("shop", "replay {joined}\n") == "error no liberty matches {joined}\n"
+  })
+}
+
 test "--only holds through every replay, and more can be switched off" with scenarios {
   with_server("{example_flags} --off *:*:echo --only ann:4:* --only *:*:drop", () => {
     play_example(["ann"])

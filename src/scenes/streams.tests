@@ -36,6 +36,16 @@ test "a subscriber gets its topics' messages from then on, however long it waits
   })
 }
 
+test "topics match exactly, even if they look like wildcards" with scenarios {
+  with_server("--off=*:*:*", () => {
+    expect send("ann", "subscribe ann * orders.*\n") == "ok\n"
+    expect send("shop", "publish shop orders k\npublish shop orders.eu k\npublish shop * k\n")
+      == "ok 1\nok 2\nok 3\n"
+    expect send("shop", "flush orders\nflush *\nflush\n") == "ok 0\n".repeat(3)
+    expect receive("ann") == "message 3 shop * k\nflushed *\nflushed\n"
+  })
+}
+
 test "a connection has one subscriber" with scenarios {
   with_server("", () => {
     expect send("ann", "subscribe ann t\nsubscribe bob t\n")
@@ -78,6 +88,22 @@ test "a subscriber that was away can resume from any line" with scenarios {
     count = each(0, 4, 6)
     rest = example_stream.lines()[count..].map(line => "{line}\n").join("")
     expect send("ann", "resume ann {count}\n") == "ok\n{rest}"
+  })
+}
+
+test "a resume leaves the earlier connection its stream, and a replay ends both" with scenarios {
+  with_server(example_flags, () => {
+    expect send("ann", "subscribe ann orders\n") == "ok\n"
+    expect send("second", "resume ann 0\n") == "ok\n"
+    publish_example()
+    _ = send("shop", "flush\n")
+    expect receive("ann") == example_stream and receive("second") == example_stream
+
+    expect send("shop", "replay\n") == "ok\n"
+    for connection in ["ann", "second"] {
+      ending = write_bytes(connection, "", 1s)
+      expect ending.bytes() == "replayed\n" and ending.is_closed()
+    }
   })
 }
 
