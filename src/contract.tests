@@ -1,3 +1,5 @@
+import ./samples { scopes }
+
 // Each letter is a field: the publisher, the topic, and the key if there is one.
 fn post(letters: Str) -> Post {
   Post {
@@ -8,9 +10,8 @@ fn post(letters: Str) -> Post {
   }
 }
 
-fn orders(scopes: Str, a: Str, b: Str) -> Bool {
-  order = scopes.words().map(word => Scope.read(word) else panic("not a scope"))
-  Contract { order }.orders(post(a), post(b))
+fn orders(order: Str, a: Str, b: Str) -> Bool {
+  Contract { order: scopes(order) }.orders(post(a), post(b))
 }
 
 test "a scope orders just the messages that share its field" {

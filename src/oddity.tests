@@ -1,4 +1,4 @@
-const loosest: Contract = Contract { duplicates: :unordered, losses: :allowed }
+import ./samples { loosest }
 
 fn choices(seed: u64, name: Name, contract: Contract, count: Size) -> List<List<Oddity>> {
   var chooser = Chooser(seed, name)

@@ -2,16 +2,11 @@ import random
 import ./contract { Scope }
 import ./judge
 import ./oddity { Kind }
+import ./samples { Pick, Step, loosest, post_of, scopes }
 import ./wire
 import ./timetable
 
-type Pick = a | b
-
-type Step =
-  | publish(publisher: Pick, topic: Pick, key: Pick?, payload: Text)
-  | subscribe(Pick)
-  | flush
-  | flush_topic(Pick)
+type RunStep = Step<Pick, Text>
 
 // A run, and what its input entitles each subscriber to.
 data Trial {
@@ -23,7 +18,7 @@ data Trial {
 
 // "all" subscribes to both topics first, and a step may subscribe "a" or "b" to the topic of that
 // name. It ends with a flush.
-fn play(take run: Run, steps: [Step]) -> Trial {
+fn play(take run: Run, steps: [RunStep]) -> Trial {
   var trial = Trial { run }
   trial.subscribe("all", ["a", "b"])
   for step in steps {
@@ -31,12 +26,9 @@ fn play(take run: Run, steps: [Step]) -> Trial {
       :subscribe(pick) => trial.subscribe(pick.name, [pick.name])
       :flush => trial.flush()
       :flush_topic(pick) => trial.flush_topic(pick.name)
-      :publish(publisher, topic, key, payload) => trial.publish(Post {
-        publisher: publisher.name,
-        topic: topic.name,
-        key: key?.name,
-        payload,
-      })
+      :publish(publisher, topic, key, payload) => {
+        trial.publish(post_of(publisher, topic, key, payload))
+      }
     }
   }
 
@@ -110,7 +102,7 @@ fn Run.ids(self, name: Name) -> List<Int> { judge.ids(@all_events(name)) }
 fn Run.delivery_count(self) -> Int { @subscribers.keys().sum(name => @ids(name).size) }
 
 // Messages that go through every mix of publisher, topic and key.
-fn mixed_posts(count: Size) -> List<Step> {
+fn mixed_posts(count: Size) -> List<RunStep> {
   List.filled_by(
     count,
     i => :publish(Pick.all[i % 2], Pick.all[i / 2 % 2], Pick.all.get(i % 3), "body {i}"),
@@ -123,9 +115,7 @@ fn Trial.expect_legal(self, contract: Contract) {
   }
 }
 
-const loosest: Contract = Contract { duplicates: :unordered, losses: :allowed }
-
-test "every stream obeys the contract" (contract: Contract, seed: u64, steps: List<Step>) {
+test "every stream obeys the contract" (contract: Contract, seed: u64, steps: List<RunStep>) {
   play(Run(contract, seed), steps).expect_legal(contract)
 }
 
@@ -141,7 +131,7 @@ test "so does one that's long enough for long waits to run out" {
 test "the same seed and input give the same deliveries" (
   contract: Contract,
   seed: u64,
-  steps: List<Step>,
+  steps: List<RunStep>,
 ) {
   first = play(Run(contract, seed), steps)
   second = play(Run(contract, seed), steps)
@@ -151,8 +141,8 @@ test "the same seed and input give the same deliveries" (
 }
 
 test "subscribers get different streams, whichever of them came first" (seed: u64) {
-  posts = List.filled(30, Step.publish(:a, :a, none, ""))
-  first = play(Run(loosest, seed), [Step.subscribe(:a)] + posts).run
+  posts = List.filled(30, RunStep.publish(:a, :a, none, ""))
+  first = play(Run(loosest, seed), [RunStep.subscribe(:a)] + posts).run
   expect first.ids("all") != first.ids("a")
 
   var other_way = Run(loosest, seed)
@@ -229,7 +219,7 @@ fn Trial.expect_true_report(self) {
   }
 }
 
-test "the report explains each stream" (contract: Contract, seed: u64, steps: List<Step>) {
+test "the report explains each stream" (contract: Contract, seed: u64, steps: List<RunStep>) {
   trial = play(Run(contract, seed), steps)
   trial.expect_true_report()
   expect Set.of(trial.run.whole_report().map(entry => entry.id())).size == trial.run.liberty_count()
@@ -254,19 +244,16 @@ test "the report explains a stream in which long waits run out" {
 
 test "topics' flushes in a long run release just what they have to, whatever the contract" {
   order = each("", "topic", "key", "publisher", "topic+key publisher+key", "topic key")
-  contract = Contract {
-    order: order.words().map(word => Scope.read(word) else panic("not a scope")),
-    duplicates: each(:forbidden, :ordered, :unordered),
-  }
+  contract = Contract { order: scopes(order), duplicates: each(:forbidden, :ordered, :unordered) }
 
   var rng = random.new(1)
   steps = List.filled_by(400, _ => {
     (publisher, topic) = (Pick.all[rng.below(2)], Pick.all[rng.below(2)])
-    if rng.below(6) == 0 { return Step.flush_topic(topic) }
-    Step.publish(publisher, topic, Pick.all.get(rng.below(3)), "")
+    if rng.below(6) == 0 { return RunStep.flush_topic(topic) }
+    RunStep.publish(publisher, topic, Pick.all.get(rng.below(3)), "")
   })
 
-  trial = play(Run(contract, 1), [Step.subscribe(:a)] + steps)
+  trial = play(Run(contract, 1), [RunStep.subscribe(:a)] + steps)
   trial.expect_legal(contract)
   trial.expect_true_report()
 }
@@ -274,7 +261,7 @@ test "topics' flushes in a long run release just what they have to, whatever the
 test "a topic's flush doesn't change the report" (
   contract: Contract,
   seed: u64,
-  steps: List<Step>,
+  steps: List<RunStep>,
 ) {
   others = steps.filter(step => step is not :flush_topic(_))
   expect play(Run(contract, seed), steps).run.whole_report()
@@ -286,7 +273,7 @@ fn pattern(text: Str) -> Pattern { Pattern.read(text) else panic("not a pattern"
 test "with every liberty off, each message comes once and in order" (
   contract: Contract,
   seed: u64,
-  steps: List<Step>,
+  steps: List<RunStep>,
 ) {
   var trial = play(Run(contract, seed, [pattern("*:*:*")]), steps)
   trial.expect_true_report()
@@ -309,7 +296,7 @@ fn Run.some_liberty_ids(self, bits: u8) -> List<Text> {
 test "switching liberties off keeps the others and the contract" (
   contract: Contract,
   seed: u64,
-  steps: List<Step>,
+  steps: List<RunStep>,
   bits: u8,
 ) {
   first = play(Run(contract, seed), steps).run
@@ -324,7 +311,7 @@ test "switching liberties off keeps the others and the contract" (
 test "keeping only some liberties is like switching the others off" (
   contract: Contract,
   seed: u64,
-  steps: List<Step>,
+  steps: List<RunStep>,
   bits: u8,
 ) {
   first = play(Run(contract, seed), steps).run
@@ -339,7 +326,7 @@ test "keeping only some liberties is like switching the others off" (
 test "a replay, and what follows it, is like a new run with those liberties off" (
   contract: Contract,
   seed: u64,
-  steps: List<Step>,
+  steps: List<RunStep>,
   bits: u8,
 ) {
   always_off = [pattern("*:*:ghost")]
@@ -433,7 +420,7 @@ test "a topic's flush reaches just its subscribers, and a replay repeats it in i
 }
 
 type Streams = List<List<Text>>
-type FewSteps = List<Step> where it.size <= 16
+type FewSteps = List<RunStep> where it.size <= 16
 
 fn Run.streams(self) -> Streams {
   @subscribers.keys().sorted().map(name => @all_events(name).map(wire.event_line))
@@ -504,7 +491,7 @@ test "whatever the verdicts, each trial is a new and legal replay, and the blame
 
 test "an unfinished verdict changes nothing, and is refused if its trial has ended meanwhile" {
   contract = Contract { order: [Scope { fields: [:topic] }], losses: :allowed }
-  var run = play(Run(contract, 9), List.filled(20, Step.publish(:a, :a, none, ""))).run
+  var run = play(Run(contract, 9), List.filled(20, RunStep.publish(:a, :a, none, ""))).run
   var progress = run.start_search(), waiting = 0, streams = run.streams()
   while progress is :trial(number) {
     (waiting, streams) = (number, run.streams())

@@ -1,15 +1,12 @@
 // A seed in a bug report has to go on giving the same streams, so these tests pin some. If one
 // fails, the change that you've made breaks those reports. Don't just paste in the new answer.
 import fnv
-import ./contract { Contract, Duplicates, Losses, Scope }
+import ./contract { Contract, Duplicates, Losses }
 import ./message { Name, Post }
 import ./wire
 import ./run { Cursor, Run }
 import ./protocol
-
-fn scopes(text: Str) -> List<Scope> {
-  text.words().map(word => Scope.read(word) else panic("not a scope"))
-}
+import ./samples { scopes }
 
 // Publishers, topics and keys take turns at different paces, so that they come in every mix.
 fn publish_all(edit run: Run, from: Int, to: Int) {

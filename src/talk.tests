@@ -1,25 +1,18 @@
 import ./contract { Contract }
-import ./message { Post }
 import ./quota { Quota }
+import ./samples { Pick, Step, post_of }
 
-type Pick = a | b
+data Subscription { name: Pick, topic: Pick }
 
-type Step =
-  | publish(topic: Pick)
-  | subscribe(name: Pick, topic: Pick)
-  | flush
-  | flush_topic(Pick)
-  | replay
+// Each step comes with whether a replay follows it.
+type StepsAndReplays = List<(Step<Subscription, Text>, Bool)> where it.size <= 20
 
-type Steps = List<Step> where it.size <= 20
-
-fn Step.command(self) -> Command {
-  match self {
-    :publish(topic) => :publish(Post { publisher: "p", topic: topic.name, key: none, payload: "" })
-    :subscribe(name, topic) => :subscribe(name.name, Set.of([copy topic.name]))
+fn command_of(step: Step<Subscription, Text>) -> Command {
+  match step {
+    :publish(publisher, topic, key, payload) => :publish(post_of(publisher, topic, key, payload))
+    :subscribe(Subscription { name, topic }) => :subscribe(name.name, Set.of([copy topic.name]))
     :flush => :flush
     :flush_topic(topic) => :flush_topic(topic.name)
-    :replay => :replay([])
   }
 }
 
@@ -41,15 +34,20 @@ fn apply(edit run: Run, command: Command) -> Refusal? {
   none
 }
 
-test "the commands that need spare memory are those that a full run refuses" (steps: Steps) {
-  var run = Run(Contract {}, 1, limits: Quota { ..quota.per_run, steps: 4 })
-  for step in [Step.subscribe(:a, :a), Step.publish(:a)] {
-    expect apply(edit run, step.command()) is none
-  }
+fn expect_need_just_if_full(edit run: Run, command: Command) {
+  needs_memory = memory_needed(run, command) is not none
+  expect needs_memory == (apply(edit run, command) == Refusal.full)
+}
 
-  for step in steps {
-    needs_memory = memory_needed(run, step.command()) is not none
-    expect needs_memory == (apply(edit run, step.command()) == Refusal.full)
+test "the commands that need spare memory are those that a full run refuses" (
+  steps: StepsAndReplays,
+) {
+  var run = Run(Contract {}, 1, limits: Quota { ..quota.per_run, steps: 4 })
+  expect apply(edit run, :subscribe("a", Set.of(["a"]))) is none
+  expect apply(edit run, :publish(post_of(:a, :a, none, ""))) is none
+  for (step, is_replayed) in steps {
+    expect_need_just_if_full(edit run, command_of(step))
+    if is_replayed { expect_need_just_if_full(edit run, :replay([])) }
   }
 }
 

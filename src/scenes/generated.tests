@@ -5,10 +5,9 @@ import ../judge
 import ../main { receive, send, with_server }
 import ../message { Message, Post }
 import ../run { Event }
+import ../samples { Step, post_of }
 import ../timetable
 import ./reader { read_event, read_liberty }
-
-type Pick = a | b
 
 table Guest | topics: [Str] {
   ann       | ["a", "b"]
@@ -23,13 +22,8 @@ table Body | text: Str {
   tricky   | "flushed"
 }
 
-type Step =
-  | publish(publisher: Pick, topic: Pick, key: Pick?, body: Body)
-  | join(Guest)
-  | flush
-  | flush_topic(Pick)
-
-type Steps = List<Step> where it.size <= 40
+type SocketStep = Step<Guest, Body>
+type SocketSteps = List<SocketStep> where it.size <= 40
 
 // What a subscriber is owed, and what came on its connection after each of those commands.
 data Inbox { owed: List<Event> = [], batches: List<List<Event>> = [] }
@@ -45,16 +39,16 @@ test "what comes on each socket obeys the contract, and comes when the report sa
   duplicates: Duplicates,
   losses: Losses,
   seed: u64,
-  steps: Steps,
+  steps: SocketSteps,
 ) with scenarios {
   order = scopes.filter(scope => not scope.fields.is_empty())  // An empty one can't be written.
   contract = Contract { order, duplicates, losses }
   flags = order.map(scope => "--order {scope.fields.map(field => field.name).join("+")} ").join("")
   with_server("{flags}--duplicates {duplicates.name} --losses {losses.name} --seed {seed}", () => {
     var posts = List<Post>(), inboxes = Map<Guest, Inbox>()
-    for step in [Step.join(:ann)] + steps + [Step.flush] {
+    for step in [SocketStep.subscribe(:ann)] + steps + [SocketStep.flush] {
       match step {
-        :join(guest) => if not inboxes.has(guest) {
+        :subscribe(guest) => if not inboxes.has(guest) {
           expect send(guest.name, "subscribe {guest.name} {guest.topics.join(" ")}\n") == "ok\n"
           inboxes[guest] = Inbox {}
         }
@@ -70,13 +64,7 @@ test "what comes on each socket obeys the contract, and comes when the report sa
           }
         }
         :publish(publisher, topic, key, body) => {
-          post = Post {
-            publisher: publisher.name,
-            topic: topic.name,
-            key: key?.name,
-            payload: body.text,
-          }
-
+          post = post_of(publisher, topic, key, body.text)
           posts.push(post)
           command = "publish {publisher.name} {topic.name} {key?.name else "-"} {body.text}\n"
           expect send("shop", command) == "ok {posts.size}\n"
