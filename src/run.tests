@@ -9,7 +9,7 @@ import ./timetable
 type RunStep = Step<Pick, Text>
 
 // A run, and what its input entitles each subscriber to.
-data Trial {
+data PlayedRun {
   run: Run,
   posts: List<Post> = [],
   owed: Map<Text, List<Event>> = Map(),
@@ -18,32 +18,32 @@ data Trial {
 
 // "all" subscribes to both topics first, and a step may subscribe "a" or "b" to the topic of that
 // name. It ends with a flush.
-fn play(take run: Run, steps: [RunStep]) -> Trial {
-  var trial = Trial { run }
-  trial.subscribe("all", ["a", "b"])
+fn play(take run: Run, steps: [RunStep]) -> PlayedRun {
+  var played = PlayedRun { run }
+  played.subscribe("all", ["a", "b"])
   for step in steps {
     match step {
-      :subscribe(pick) => trial.subscribe(pick.name, [pick.name])
-      :flush => trial.flush()
-      :flush_topic(pick) => trial.flush_topic(pick.name)
+      :subscribe(pick) => played.subscribe(pick.name, [pick.name])
+      :flush => played.flush()
+      :flush_topic(pick) => played.flush_topic(pick.name)
       :publish(publisher, topic, key, payload) => {
-        trial.publish(post_of(publisher, topic, key, payload))
+        played.publish(post_of(publisher, topic, key, payload))
       }
     }
   }
 
-  trial.flush()
-  trial
+  played.flush()
+  played
 }
 
-fn Trial.subscribe(edit self, name: Name, topics: [Text]) {
+fn PlayedRun.subscribe(edit self, name: Name, topics: [Text]) {
   if @owed.has(name) { return }
   _ = @run.subscribe(name, Set.of(topics))
   @owed[name] = []
   @sizes[name] = [0]
 }
 
-fn Trial.publish(edit self, post: Post) {
+fn PlayedRun.publish(edit self, post: Post) {
   @posts.push(post)
   message = Message { id: @posts.size, post: Frozen.of(post) }
   expect @run.publish(message.post) == message.id
@@ -52,7 +52,7 @@ fn Trial.publish(edit self, post: Post) {
   }
 }
 
-fn Trial.flush(edit self) {
+fn PlayedRun.flush(edit self) {
   earlier = @run.delivery_count()
   released = @run.flush()
   expect released == @run.delivery_count() - earlier
@@ -60,7 +60,7 @@ fn Trial.flush(edit self) {
 }
 
 // What it releases has to come in the order that a plain flush would have given.
-fn Trial.flush_topic(edit self, topic: Name) {
+fn PlayedRun.flush_topic(edit self, topic: Name) {
   var whole = copy @run
   _ = whole.flush()
   earlier = @run.delivery_count()
@@ -82,13 +82,13 @@ fn is_subsequence(part: [Int], whole: [Int]) -> Bool {
   found == part.size
 }
 
-fn Trial.owe(edit self, name: Name, event: Event) {
+fn PlayedRun.owe(edit self, name: Name, event: Event) {
   @owed[name].push(event)
   @sizes[name].push(@run.subscribers.at(name).events.size())
 }
 
 // The ids that each publish or flush released to a subscriber, sorted.
-fn Trial.batches(self, name: Name) -> List<List<Int>> {
+fn PlayedRun.batches(self, name: Name) -> List<List<Int>> {
   (events, sizes) = (@run.all_events(name), @sizes[name])
   List.filled_by(sizes.size - 1, at => judge.ids(events[sizes[at]..sizes[at + 1]]).sorted())
 }
@@ -109,7 +109,7 @@ fn mixed_posts(count: Size) -> List<RunStep> {
   )
 }
 
-fn Trial.expect_legal(self, contract: Contract) {
+fn PlayedRun.expect_legal(self, contract: Contract) {
   for name, owed in @owed {
     expect judge.whole_breach(contract, @posts, owed, @run.all_events(name)) == none
   }
@@ -186,7 +186,7 @@ fn Run.whole_report(self) -> List<Liberty> { @report(0, @liberty_count()) }
 
 // Works out from the report alone when and how often each message comes, and which may be
 // overtaken.
-fn Trial.expect_true_report(self) {
+fn PlayedRun.expect_true_report(self) {
   for name, owed in @owed {
     taken = @run.whole_report().filter(entry => entry.subscriber == name and not entry.is_off)
     batches = @batches(name)
@@ -220,9 +220,10 @@ fn Trial.expect_true_report(self) {
 }
 
 test "the report explains each stream" (contract: Contract, seed: u64, steps: List<RunStep>) {
-  trial = play(Run(contract, seed), steps)
-  trial.expect_true_report()
-  expect Set.of(trial.run.whole_report().map(entry => entry.id())).size == trial.run.liberty_count()
+  played = play(Run(contract, seed), steps)
+  played.expect_true_report()
+  expect Set.of(played.run.whole_report().map(entry => entry.id())).size
+    == played.run.liberty_count()
 }
 
 test "the report explains a stream in which long waits run out" {
@@ -231,12 +232,12 @@ test "the report explains a stream in which long waits run out" {
     duplicates: each(:ordered, :unordered),
   }
 
-  trial = play(Run(contract, 4), mixed_posts(1500))
-  trial.expect_true_report()
+  played = play(Run(contract, 4), mixed_posts(1500))
+  played.expect_true_report()
 
   // Long waits are rare, and this seed was picked for having some.
   for kind in [Kind.stall, :ghost] {
-    expect trial.run.whole_report().any(entry => {
+    expect played.run.whole_report().any(entry => {
       entry.oddity.kind == kind and 250 < entry.oddity.wait < 1500 - entry.message_id
     })
   }
@@ -253,9 +254,9 @@ test "topics' flushes in a long run release just what they have to, whatever the
     RunStep.publish(publisher, topic, Pick.all.get(rng.below(3)), "")
   })
 
-  trial = play(Run(contract, 1), [RunStep.subscribe(:a)] + steps)
-  trial.expect_legal(contract)
-  trial.expect_true_report()
+  played = play(Run(contract, 1), [RunStep.subscribe(:a)] + steps)
+  played.expect_legal(contract)
+  played.expect_true_report()
 }
 
 test "a topic's flush doesn't change the report" (
@@ -275,12 +276,12 @@ test "with every liberty off, each message comes once and in order" (
   seed: u64,
   steps: List<RunStep>,
 ) {
-  var trial = play(Run(contract, seed, [pattern("*:*:*")]), steps)
-  trial.expect_true_report()
+  var played = play(Run(contract, seed, [pattern("*:*:*")]), steps)
+  played.expect_true_report()
 
   // No flush follows this one, so it has to come at once.
-  trial.publish(Post { publisher: "a", topic: "a", key: none, payload: "" })
-  for name, owed in trial.owed { expect trial.run.all_events(name) == owed }
+  played.publish(Post { publisher: "a", topic: "a", key: none, payload: "" })
+  for name, owed in played.owed { expect played.run.all_events(name) == owed }
 }
 
 // The ids of the liberties whose positions are set in `bits`, which repeats.
@@ -437,7 +438,7 @@ fn Run.with_just(self, taken: [Liberty]) -> Run {
 }
 
 // Searches to the end. Returns the blamed liberties, and those that each trial took.
-fn search_all(
+fn search_run(
   edit run: Run,
   is_failure: fn(Run) -> Bool fails Refusal,
 ) -> (List<Liberty>, List<List<Liberty>>) {
@@ -467,12 +468,12 @@ test "whatever the verdicts, each trial is a new and legal replay, and the blame
   start = copy played.run
   var has_failed = Map.of_pairs([(start.streams(), true)]), rng = random.new(whim)
   odds = rng.between(2, 8)
-  (blamed, trials) = search_all(edit played.run, run => {
+  (blamed, trials) = search_run(edit played.run, run => {
     expect not has_failed.has(run.streams())
     expect has_failed.size > 1 or run.taken() == []
     replayed = start.with_just(run.taken())
     expect run.streams() == replayed.streams() and run.whole_report() == replayed.whole_report()
-    Trial { run, posts: played.posts, owed: played.owed }.expect_legal(contract)
+    PlayedRun { run, posts: played.posts, owed: played.owed }.expect_legal(contract)
     has_failed[run.streams()] = rng.below(odds) == 0
     has_failed[run.streams()]
   })
@@ -486,7 +487,7 @@ test "whatever the verdicts, each trial is a new and legal replay, and the blame
   }
 
   var again = copy start
-  expect search_all(edit again, run => has_failed[run.streams()]) == (blamed, trials)
+  expect search_run(edit again, run => has_failed[run.streams()]) == (blamed, trials)
 }
 
 test "an unfinished verdict changes nothing, and is refused if its trial has ended meanwhile" {

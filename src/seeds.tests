@@ -26,7 +26,7 @@ fn stream_lines(run: Run, name: Name) -> List<Text> {
 }
 
 // Shows each message by its id, and each flush by a bar.
-fn outline(run: Run, name: Name) -> Text {
+fn ids_and_flushes(run: Run, name: Name) -> Text {
   stream_lines(run, name).map(line => copy line.split(' ').get(1) else "|").join(" ")
 }
 
@@ -43,12 +43,12 @@ test "a seed keeps its streams, with shared topics, a latecomer and a flush part
   publish_all(edit run, 13, 20)
   _ = run.flush()
 
-  expect outline(run, "ann")
+  expect ids_and_flushes(run, "ann")
     == "4 4 2 4 6 6 7 5 11 11 5 5 9 9 12 7 3 8 8 | 13 15 14 16 17 18 19 20 16 |"
-  expect outline(run, "bob")
+  expect ids_and_flushes(run, "bob")
     == "2 2 2 1 1 1 3 5 6 6 6 8 4 9 9 6 5 11 4 8 12 10 | 13 13 13 13 15 17 14 16 20 20 19 20 20 |"
-  expect outline(run, "cy") == "1 3 5 5 7 9 9 5 7 11 11 3 | 13 19 17 |"
-  expect outline(run, "di") == "12 12 10 | 14 14 16 16 18 20 20 |"
+  expect ids_and_flushes(run, "cy") == "1 3 5 5 7 9 9 5 7 11 11 3 | 13 19 17 |"
+  expect ids_and_flushes(run, "di") == "12 12 10 | 14 14 16 16 18 20 20 |"
 }
 
 // A hash of all the lines that a long run sends, and of its report. It has more subscribers than

@@ -9,7 +9,7 @@ fn deliveries(contract: Contract, offers: [(Str, Plan)]) -> Text {
   var stream = Stream(Frozen.of(contract)), batches = List<List<Message>>()
   for (key, plan) in offers { batches.push(stream.offer_next("shop orders {key}", plan)) }
   batches.push(stream.flush())
-  outline(batches)
+  ids_by_batch(batches)
 }
 
 fn Stream.offer_next(edit self, names: Str, plan: Plan) -> List<Message> {
@@ -18,7 +18,7 @@ fn Stream.offer_next(edit self, names: Str, plan: Plan) -> List<Message> {
   @offer(Message { id: @last_id + 1, post }, plan)
 }
 
-fn outline(batches: [List<Message>]) -> Text {
+fn ids_by_batch(batches: [List<Message>]) -> Text {
   batches.map(batch => batch.map(message => "{message.id}").join(" ")).join("|")
 }
 
@@ -69,7 +69,7 @@ fn after_topic_flush(contract: Contract, offers: [(Str, Plan)]) -> Text {
     batches.push(stream.offer_next("z z z", plain).filter(message => message.id <= offers.size))
   }
 
-  outline(batches)
+  ids_by_batch(batches)
 }
 
 const slow: Plan = Plan { wait: 4 }
