@@ -184,39 +184,57 @@ test "each legal stream of three messages in up to four deliveries comes from so
 
 fn Run.whole_report(self) -> List<Liberty> { @report(0, @liberty_count()) }
 
+fn Run.taken(self) -> List<Liberty> { @whole_report().filter(entry => not entry.is_off) }
+
 // Works out from the report alone when and how often each message comes, and which may be
 // overtaken.
 fn PlayedRun.expect_true_report(self) {
   for name, owed in @owed {
-    taken = @run.whole_report().filter(entry => entry.subscriber == name and not entry.is_off)
-    batches = @batches(name)
+    taken = @run.taken().filter(entry => entry.subscriber == name)
+    (ids, batches) = (@run.ids(name), @batches(name))
     expect batches == timetable.of(@run.contract.value, owed, taken)
-    ids = @run.ids(name)
-    for id in judge.ids(owed) {
-      oddities = taken.filter(entry => entry.message_id == id).map(entry => entry.oddity)
-      is_dropped = oddities.any(each => each.kind is :drop)
-      deliveries = if is_dropped { 0 } else { 1 + oddities.sum(each => each.copies) }
-      expect ids.count(each => each == id) == deliveries
-      if ids.find(id) is some(at) and ids[..at].any(ahead => ahead > id) {
-        expect taken.any(entry => entry.message_id <= id and entry.oddity.wait > 0)
-      }
+    expect_reported_counts(ids, judge.ids(owed), taken)
+    expect_overtaking_needs_a_wait(ids, taken)
+    expect_repeats_follow_at_once(ids, taken, @released_without_copies(owed, batches))
+  }
+}
 
-      // Nothing comes between a message and its repeats, unless another topic's flush needed just
-      // the message. Then they stay held together, and the timetable has said until when.
-      if ids.find(id) is some(at)
-          and oddities.first_where(each => each.kind is :repeat) is some(repeat) {
-        turn = batches.find_where(batch => batch.has(id)) else panic("it came in some turn")
-        if @run.contract.duplicates is :unordered
-            and owed[turn] is :flushed_topic(topic)
-            and topic.value != @posts[id - 1].topic {
-          next = at + 1 + (ids[at + 1..].find(id) else panic("its copies were counted"))
-          expect ids[next..next + repeat.copies].all(each => each == id)
-        } else {
-          expect ids[at..=at + repeat.copies].all(each => each == id)
-        }
-      }
+fn expect_reported_counts(ids: [Int], owed_ids: [Int], taken: [Liberty]) {
+  for id in owed_ids {
+    oddities = taken.filter(entry => entry.message_id == id).map(entry => entry.oddity)
+    is_dropped = oddities.any(each => each.kind is :drop)
+    deliveries = if is_dropped { 0 } else { 1 + oddities.sum(each => each.copies) }
+    expect ids.count(each => each == id) == deliveries
+  }
+}
+
+// The wait may be the message's own, or that of an earlier one which it had to follow.
+fn expect_overtaking_needs_a_wait(ids: [Int], taken: [Liberty]) {
+  for at, id in ids {
+    if ids.find(id) == at and ids[..at].any(ahead => ahead > id) {
+      expect taken.any(entry => entry.message_id <= id and entry.oddity.wait > 0)
     }
   }
+}
+
+// The repeats of a message in `parted` come later, when the timetable says, but still together.
+fn expect_repeats_follow_at_once(ids: [Int], taken: [Liberty], parted: [Int]) {
+  for repeat in taken.filter(entry => entry.oddity.kind is :repeat) {
+    id = repeat.message_id
+    places = List.filled_by(ids.size, at => at).filter(at => ids[at] == id)
+    start = if parted.has(id) { places[1] } else { places[0] + 1 }
+    expect ids[start..start + repeat.oddity.copies].all(each => each == id)
+  }
+}
+
+// The messages that first came with another topic's flush, which leaves unordered copies held.
+fn PlayedRun.released_without_copies(self, owed: [Event], batches: [List<Int>]) -> List<Int> {
+  if @run.contract.duplicates is not :unordered { return [] }
+  judge.ids(owed).filter(id => {
+    batches.find_where(batch => batch.has(id)) is some(turn)
+      and owed[turn] is :flushed_topic(topic)
+      and topic.value != @posts[id - 1].topic
+  })
 }
 
 test "the report explains each stream" (contract: Contract, seed: u64, steps: List<RunStep>) {
@@ -426,8 +444,6 @@ type FewSteps = List<RunStep> where it.size <= 16
 fn Run.streams(self) -> Streams {
   @subscribers.keys().sorted().map(name => @all_events(name).map(wire.event_line))
 }
-
-fn Run.taken(self) -> List<Liberty> { @whole_report().filter(entry => not entry.is_off) }
 
 // A copy of the run, after a `replay` that names every other liberty.
 fn Run.with_just(self, taken: [Liberty]) -> Run {
