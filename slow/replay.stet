@@ -5,21 +5,13 @@ import /test/harness { Client, ensure, subscriber, with_broker }
 
 const busy: Text = "{"x".repeat(254)}a"
 const quiet: Text = "{"x".repeat(254)}b"
-
-fn repeat(edit shop: Client, command: Str, thousands: Int) {
-  for _ in 0..thousands {
-    shop.socket.add("{command}\n".repeat(1000))
-    for _ in 0..1000 {
-      ensure(shop.receive().starts_with("ok "), "each command is accepted")
-    }
-  }
-}
+const flush_count = 489_000
 
 // The ids that come before each flush's line.
 fn stream(port: net.Port, command: Str) -> List<List<Int>> {
   var ann = Client(port)
   ensure(ann.ask(command) == "ok", "ann can get her stream")
-  var batches = List.filled_by(489_000, _ => ann.receive_ids("flushed {quiet}"))
+  var batches = List.filled_by(flush_count, _ => ann.receive_ids("flushed {quiet}"))
   batches.push(ann.receive_ids())
   batches
 }
@@ -27,8 +19,9 @@ fn stream(port: net.Port, command: Str) -> List<List<Int>> {
 fn try_many_flushes(port: net.Port) {
   _ = subscriber(port, "ann", "{busy} {quiet}")
   var shop = Client(port)
-  repeat(edit shop, "publish shop {busy} a", 10)
-  repeat(edit shop, "flush {quiet}", 489)
+  shop.publish_many(10_000, _ => "{busy} a")
+  replies = shop.ask_many(flush_count, _ => "flush {quiet}")
+  ensure(replies.all(reply => reply == "ok 0"), "each flush is accepted, and releases nothing")
   ensure(shop.ask("flush") == "ok 4394", "much was held all along")
 
   first = stream(port, "resume ann 0")

@@ -9,6 +9,7 @@ import unix
 pub const max_line_size = 1 << 20
 pub const out_of_memory = "error out of memory"
 const max_heading_size = 32 << 20
+const batch_size = 1000
 
 pub type Client { pub socket: net.Conn, lines: streams.LineReader }
 
@@ -44,6 +45,24 @@ pub fn Client.ask_all(edit self, command: Str) -> List<Text> {
   var lines: List<Text> = [@ask(command)]
   while lines[lines.size - 1].cut(' ').0 is not "ok" | "error" { lines.push(@receive()) }
   lines
+}
+
+// Sends the commands that are numbered 1 to `count`, and returns their replies of one line each.
+// They go in batches, since the broker stops reading if too many replies are left unread.
+pub fn Client.ask_many(edit self, count: Size, command: fn(Int) -> Text) -> List<Text> {
+  var replies = List<Text>()
+  for batch in ids_up_to(count).chunks(batch_size) {
+    @socket.add(batch.map(number => "{command(number)}\n").join(""))
+    for _ in batch { replies.push(@receive()) }
+  }
+
+  replies
+}
+
+// Publishes a run's first `count` messages.
+pub fn Client.publish_many(edit self, count: Size, topic_and_key: fn(Int) -> Text) {
+  replies = @ask_many(count, id => "publish shop {topic_and_key(id)}")
+  ensure(replies == ids_up_to(count).map(id => "ok {id}"), "each message is accepted")
 }
 
 // Returns how many messages were accepted, with the `earlier` ones.

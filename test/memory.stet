@@ -114,9 +114,7 @@ fn try_load(port: net.Port, load: Load) {
 fn try_late_subscribers(port: net.Port) {
   subscribe_many(port, 900)
   var shop = Client(port)
-  for id in 1..=20 {
-    ensure(shop.ask("publish shop t k") == "ok {id}", "each is accepted")
-  }
+  shop.publish_many(20, _ => "t k")
 
   for i in 0..100 {
     var client = Client(port)
@@ -147,9 +145,7 @@ fn try_topic_flushes(port: net.Port) {
   }
 
   var shop = Client(port)
-  for id in 1..=20 {
-    ensure(shop.ask("publish shop t k") == "ok {id}", "each is accepted")
-  }
+  shop.publish_many(20, _ => "t k")
 
   var count = 0, reply = shop.ask("flush quiet")
   while reply == "ok 0" {

@@ -2,21 +2,12 @@
 import net
 import ./harness { Client, ensure, ids_up_to, max_line_size, with_broker }
 
-fn publish_many(edit shop: Client, count: Size, topic_and_key: fn(Int) -> Text) {
-  for batch in ids_up_to(count).chunks(1000) {
-    shop.socket.add(batch.map(id => "publish shop {topic_and_key(id)}\n").join(""))
-    for id in batch {
-      ensure(shop.receive() == "ok {id}", "each message is accepted")
-    }
-  }
-}
-
 // The subscriber reads nothing until the end.
 fn try_most_messages(port: net.Port) {
   count = 499_999
   var ann = Client(port), shop = Client(port)
   ensure(ann.ask("subscribe ann t") == "ok", "ann can subscribe")
-  publish_many(edit shop, count, id => "t k{id % 7}")
+  shop.publish_many(count, id => "t k{id % 7}")
 
   ensure(shop.ask("publish shop t k") == "error the run is full", "one more is refused")
   ensure(shop.ask("flush").starts_with("ok"), "a full run can be flushed")
@@ -50,7 +41,7 @@ fn try_most_subscribers(port: net.Port) {
     ensure(client.ask("subscribe s{i} t") == expected, "just 1000 can subscribe")
   }
 
-  for id in 1..=60 { _ = shop.ask("publish shop t k{id}") }
+  shop.publish_many(60, id => "t k{id}")
   _ = shop.ask("flush")
   var seen = Set<List<Int>>()
   for i in 0..1000 {
@@ -80,7 +71,7 @@ fn try_largest_messages(port: net.Port) {
 fn try_topic_flush_when_full(port: net.Port) {
   var ann = Client(port), shop = Client(port)
   ensure(ann.ask("subscribe ann orders") == "ok", "ann can subscribe")
-  publish_many(edit shop, 499_999, _ => "orders a")
+  shop.publish_many(499_999, _ => "orders a")
   ensure(shop.ask("flush orders") == "error the run is full", "a topic's flush is refused")
   ensure(shop.ask("flush") == "ok 411", "a plain flush still releases everything")
 }
@@ -95,7 +86,7 @@ fn try_largest_topic_flush(port: net.Port) {
   }
 
   var shop = Client(port)
-  publish_many(edit shop, count, id => if id == count { "{topic} k" } else { "other k" })
+  shop.publish_many(count, id => if id == count { "{topic} k" } else { "other k" })
   ensure(shop.ask("flush {topic}").starts_with("ok"), "there's room for one flush of the topic")
   ensure(shop.ask("flush {topic}") == "error the run is full", "a second is refused")
   ensure(shop.ask("flush") == "ok 0", "the first left nothing held")

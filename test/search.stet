@@ -11,13 +11,7 @@ fn play(port: net.Port, names: [Str], count: Size, key: fn(Int) -> Text) {
   }
 
   var shop = Client(port)
-  for batch in ids_up_to(count).chunks(1000) {
-    shop.socket.add(batch.map(id => "publish shop orders {key(id)}\n").join(""))
-    for id in batch {
-      ensure(shop.receive() == "ok {id}", "each message is accepted")
-    }
-  }
-
+  shop.publish_many(count, id => "orders {key(id)}")
   _ = shop.ask("flush")
 }
 

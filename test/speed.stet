@@ -58,12 +58,10 @@ const backlog_flags = "--order topic --duplicates ordered --seed 113"
 fn try_backlog(port: net.Port, input: Str) {
   _ = subscriber(port, "ann", "a b c")
   var shop = Client(port)
-  for batch in ("publish shop a k\n".repeat(10_000) + input).lines().chunks(1000) {
-    shop.socket.add("{batch.join("\n")}\n")
-    for _ in batch {
-      ensure(shop.receive().starts_with("ok "), "each command is accepted")
-    }
-  }
+  whole_input = "publish shop a k\n".repeat(10_000) + input
+  commands = whole_input.lines()
+  replies = shop.ask_many(commands.size, number => copy commands[number - 1])
+  ensure(replies.all(reply => reply.starts_with("ok ")), "each command is accepted")
 
   prompt = best_time(_ => ensure(shop.ask("replay *:*:*") == "ok", "it replays"))
   held = best_time(_ => ensure(shop.ask("replay") == "ok", "it replays"))
