@@ -1,7 +1,7 @@
 // Checks that the built broker can replay and search a run that's full of topics' flushes. Just
 // sending the run can take a minute, so the gate leaves this out. README.md says how to run it.
 import net
-import /test/harness { Client, ensure, subscriber, with_broker }
+import /test/harness { Client, ensure, open_stream, subscriber, with_broker }
 
 const busy: Text = "{"x".repeat(254)}a"
 const quiet: Text = "{"x".repeat(254)}b"
@@ -9,8 +9,7 @@ const flush_count = 489_000
 
 // The ids that come before each flush's line.
 fn stream(port: net.Port, command: Str) -> List<List<Int>> {
-  var ann = Client(port)
-  ensure(ann.ask(command) == "ok", "ann can get her stream")
+  var ann = open_stream(port, command)
   var batches = List.filled_by(flush_count, _ => ann.receive_ids("flushed {quiet}"))
   batches.push(ann.receive_ids())
   batches

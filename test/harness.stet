@@ -6,6 +6,7 @@ import streams
 import system
 import unix
 
+pub const example_flags = "--order key --duplicates unordered --losses allowed --seed 9"
 pub const max_line_size = 1 << 20
 pub const out_of_memory = "error out of memory"
 const max_heading_size = 32 << 20
@@ -77,15 +78,25 @@ pub fn Client.publish_until_refused(edit self, payload_size: Size, earlier: Size
   }
 }
 
-pub fn subscriber(port: net.Port, name: Str, topics: Str) -> Client {
+// Returns a new connection on which `command`, a subscribe or a resume, has begun a stream.
+pub fn open_stream(port: net.Port, command: Str) -> Client {
   var client = Client(port)
-  ensure(client.ask("subscribe {name} {topics}") == "ok", "each can subscribe")
+  ensure(client.ask(command) == "ok", "a subscriber can get its stream")
   client
 }
 
+pub fn subscriber(port: net.Port, name: Str, topics: Str) -> Client {
+  open_stream(port, "subscribe {name} {topics}")
+}
+
+// Subscribes s0, s1 and so on, whose clients then leave.
+pub fn subscribe_many(port: net.Port, count: Int, topics: Str = "t") {
+  for i in 0..count { _ = subscriber(port, "s{i}", topics) }
+}
+
+// The ids in a stream, up to its first `flushed`.
 pub fn first_stream(port: net.Port, command: Str) -> List<Int> {
-  var client = Client(port)
-  ensure(client.ask(command) == "ok", "a subscriber can get its stream")
+  var client = open_stream(port, command)
   client.receive_ids()
 }
 
@@ -97,21 +108,22 @@ pub fn ensure(holds: Bool, rule: Str) {
 }
 
 // `memory` is a limit like a container's, such as "64M".
-pub fn with_broker<E>(flags: Str, memory: Setting? = none, trial: fn(net.Port) fails E) {
+pub fn with_broker<E>(flags: Str, memory: Setting? = none, check: fn(net.Port) fails E) {
   program = Env.get("PROGRAM") else panic("PROGRAM isn't set")
-  words = "--listen 127.0.0.1:{free_port()} {flags}".words().map(word => copy word)
-  with_command(exec.any_program(program, words), memory, trial)
+  words = "--listen 127.0.0.1:{assigned_port()} {flags}".words().map(word => copy word)
+  with_command(exec.any_program(program, words), memory, check)
 }
 
 // Starts it as if the flags had been pasted into a shell.
-pub fn with_broker_from_shell<E>(flags: Str, trial: fn(net.Port) fails E) {
-  line = "exec \"$PROGRAM\" --listen 127.0.0.1:{free_port()} {flags}"
-  with_command(exec.any_shell("sh", system.decode_file_name(line)), none, trial)
+pub fn with_broker_from_shell<E>(flags: Str, check: fn(net.Port) fails E) {
+  line = "exec \"$PROGRAM\" --listen 127.0.0.1:{assigned_port()} {flags}"
+  with_command(exec.any_shell("sh", system.decode_file_name(line)), none, check)
 }
 
-fn free_port() -> net.Port { settings.port("PORT") else panic("PORT isn't set") }
+// `stet test` gives each script a port of its own.
+fn assigned_port() -> net.Port { settings.port("PORT") else panic("PORT isn't set") }
 
-fn with_command<E>(command: exec.Command, memory: Setting?, trial: fn(net.Port) fails E) {
+fn with_command<E>(command: exec.Command, memory: Setting?, check: fn(net.Port) fails E) {
   var start = exec.Start { output: :pipe, error: :inherit }
   if memory is some(size) {
     start.settings.push(exec.EnvVar { name: "STET_MEMORY", value: size })
@@ -120,7 +132,7 @@ fn with_command<E>(command: exec.Command, memory: Setting?, trial: fn(net.Port) 
   :started(server) = exec.start(command, start) else panic("the broker didn't start")
   if Exec.stream(server, :output)?.next() is none { panic("the broker didn't start") }
 
-  trial(free_port())
+  check(assigned_port())
 
   // On Windows, :term is a kill.
   stopped = exec.stop(server, :term, 10s)

@@ -2,7 +2,7 @@
 import net
 import random
 import tasks
-import ./harness { Client, ensure, ids_up_to, with_broker }
+import ./harness { Client, ensure, ids_up_to, subscriber, with_broker }
 
 fn send_and_close(port: net.Port, input: Str) {
   client = Client(port)
@@ -18,8 +18,7 @@ fn send_and_read(port: net.Port, input: Str) {
 }
 
 fn try_many_publishes(port: net.Port) {
-  var ann = Client(port), shop = Client(port)
-  ensure(ann.ask("subscribe ann t") == "ok", "ann can subscribe")
+  var ann = subscriber(port, "ann", "t"), shop = Client(port)
   send_and_close(port, ids_up_to(1000).map(id => "publish shop t k {id}\n").join(""))
   _ = tasks.sleep(1s)
   _ = shop.ask("flush")
@@ -68,8 +67,7 @@ fn try_drawn_input(seed: u64) {
   var outcomes = List<List<Text>>()
   for is_read in [true, false] {
     with_broker("--duplicates unordered", port => {
-      var ann = Client(port)
-      ensure(ann.ask("subscribe ann t end") == "ok", "ann can subscribe")
+      _ann = subscriber(port, "ann", "t end")  // She stays connected.
       if is_read { send_and_read(port, input) } else { send_and_close(port, input) }
       outcomes.push(outcome(port))
     })

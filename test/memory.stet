@@ -1,6 +1,8 @@
 // Checks the built broker when its memory runs short before its run is full.
 import net
-import ./harness { Client, ensure, first_stream, ids_up_to, out_of_memory, with_broker }
+import ./harness {
+  Client, ensure, first_stream, ids_up_to, out_of_memory, subscribe_many, with_broker,
+}
 
 const search_steps = 4
 
@@ -12,13 +14,6 @@ table Load       | subscribers: Int | payload_size: Size | flags: Str {
   long_held      | 50               | 0                  | "--order topic --duplicates ordered"
   small_messages | 1                | 0                  | ""
   large_messages | 3                | 1_000_000          | "--order topic"
-}
-
-fn subscribe_many(port: net.Port, count: Int) {
-  for i in 0..count {
-    var client = Client(port)
-    ensure(client.ask("subscribe s{i} t") == "ok", "each can subscribe")
-  }
 }
 
 fn ensure_flush_releases(port: net.Port, count: Size) {
@@ -139,11 +134,7 @@ fn try_empty_flushes(port: net.Port) {
 
 // Here it's the flushes of one topic that fill the memory, while another's messages are held.
 fn try_topic_flushes(port: net.Port) {
-  for i in 0..1000 {
-    var client = Client(port)
-    ensure(client.ask("subscribe s{i} t quiet") == "ok", "each can subscribe")
-  }
-
+  subscribe_many(port, 1000, "t quiet")
   var shop = Client(port)
   shop.publish_many(20, _ => "t k")
 

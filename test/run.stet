@@ -1,12 +1,14 @@
 // Checks the built broker on real sockets, with a run filled to each of its limits.
 import net
-import ./harness { Client, ensure, ids_up_to, max_line_size, with_broker }
+import ./harness {
+  Client, ensure, first_stream, ids_up_to, max_line_size, open_stream, subscribe_many, subscriber,
+  with_broker,
+}
 
 // The subscriber reads nothing until the end.
 fn try_most_messages(port: net.Port) {
   count = 499_999
-  var ann = Client(port), shop = Client(port)
-  ensure(ann.ask("subscribe ann t") == "ok", "ann can subscribe")
+  var ann = subscriber(port, "ann", "t"), shop = Client(port)
   shop.publish_many(count, id => "t k{id % 7}")
 
   ensure(shop.ask("publish shop t k") == "error the run is full", "one more is refused")
@@ -34,28 +36,22 @@ fn try_most_messages(port: net.Port) {
 }
 
 fn try_most_subscribers(port: net.Port) {
+  subscribe_many(port, 1000)
   var shop = Client(port)
-  for i in 0..=1000 {
-    var client = Client(port)
-    expected = if i < 1000 { "ok" } else { "error the run is full" }
-    ensure(client.ask("subscribe s{i} t") == expected, "just 1000 can subscribe")
-  }
+  ensure(shop.ask("subscribe s1000 t") == "error the run is full", "just 1000 can subscribe")
 
   shop.publish_many(60, id => "t k{id}")
   _ = shop.ask("flush")
   var seen = Set<List<Int>>()
   for i in 0..1000 {
-    var client = Client(port)
-    ensure(client.ask("resume s{i} 0") == "ok", "each can resume")
-    ids = client.receive_ids()
+    ids = first_stream(port, "resume s{i} 0")
     ensure(ids.sorted() == ids_up_to(60), "each gets every message once")
     ensure(seen.add(ids), "each gets a different stream")
   }
 }
 
 fn try_largest_messages(port: net.Port) {
-  var ann = Client(port), shop = Client(port)
-  ensure(ann.ask("subscribe ann t") == "ok", "ann can subscribe")
+  var ann = subscriber(port, "ann", "t"), shop = Client(port)
   command = "publish shop t k ".pad_end(max_line_size, 'x')
   for id in 1..=256 {
     ensure(shop.ask(command) == "ok {id}", "the longest line is accepted")
@@ -69,8 +65,7 @@ fn try_largest_messages(port: net.Port) {
 }
 
 fn try_topic_flush_when_full(port: net.Port) {
-  var ann = Client(port), shop = Client(port)
-  ensure(ann.ask("subscribe ann orders") == "ok", "ann can subscribe")
+  var ann = subscriber(port, "ann", "orders"), shop = Client(port)
   shop.publish_many(499_999, _ => "orders a")
   ensure(shop.ask("flush orders") == "error the run is full", "a topic's flush is refused")
   ensure(shop.ask("flush") == "ok 411", "a plain flush still releases everything")
@@ -80,10 +75,7 @@ fn try_topic_flush_when_full(port: net.Port) {
 // topic's one message.
 fn try_largest_topic_flush(port: net.Port) {
   (count, topic) = (995, "t".repeat(255))
-  for i in 0..1000 {
-    var client = Client(port)
-    ensure(client.ask("subscribe s{i} {topic} other") == "ok", "each can subscribe")
-  }
+  subscribe_many(port, 1000, "{topic} other")
 
   var shop = Client(port)
   shop.publish_many(count, id => if id == count { "{topic} k" } else { "other k" })
@@ -91,8 +83,7 @@ fn try_largest_topic_flush(port: net.Port) {
   ensure(shop.ask("flush {topic}") == "error the run is full", "a second is refused")
   ensure(shop.ask("flush") == "ok 0", "the first left nothing held")
   for i in 0..1000 {
-    var client = Client(port)
-    ensure(client.ask("resume s{i} 0") == "ok", "each can resume")
+    var client = open_stream(port, "resume s{i} 0")
     ensure(client.receive_ids("flushed {topic}") == ids_up_to(count), "each has all, in order")
   }
 }

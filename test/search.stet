@@ -1,14 +1,9 @@
 // Checks that the built broker can search large runs.
 import net
-import ./harness { Client, ensure, first_stream, ids_up_to, with_broker }
-
-const example_flags = "--order key --duplicates unordered --losses allowed --seed 9"
+import ./harness { Client, ensure, example_flags, first_stream, subscriber, with_broker }
 
 fn play(port: net.Port, names: [Str], count: Size, key: fn(Int) -> Text) {
-  for name in names {
-    var client = Client(port)
-    ensure(client.ask("subscribe {name} orders") == "ok", "each can subscribe")
-  }
+  for name in names { _ = subscriber(port, name, "orders") }
 
   var shop = Client(port)
   shop.publish_many(count, id => "orders {key(id)}")

@@ -2,7 +2,7 @@
 // called.
 import io
 import net
-import ./harness { Client, ensure, first_stream, with_broker, with_broker_from_shell }
+import ./harness { Client, ensure, first_stream, subscriber, with_broker, with_broker_from_shell }
 
 // Each character that a name may have in ASCII, and some from the rest of Unicode.
 fn characters() -> List<Char> {
@@ -17,10 +17,7 @@ fn names_with(character: Char) -> List<Text> {
 }
 
 fn play(port: net.Port, names: [Text]) -> Client {
-  for name in names {
-    var client = Client(port)
-    ensure(client.ask("subscribe {name} t") == "ok", "each can subscribe")
-  }
+  for name in names { _ = subscriber(port, name, "t") }
 
   var shop = Client(port)
   for _ in 0..4 { _ = shop.ask("publish shop t k") }
