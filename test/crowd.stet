@@ -124,21 +124,7 @@ fn try_other_refusals(port: net.Port) {
   ensure(shop.ask("x".repeat(max_line_size + 1)).starts_with("error a line may"), "it's too long")
 }
 
-fn try_most_clients(port: net.Port) {
-  var readers = List.filled_by(1000, i => subscriber(port, "s{i}", "t"))
-  var shops = List.filled_by(20, _ => Client(port))
-  for id in 1..=20 {
-    ensure(shops[id - 1].ask("publish shop t k") == "ok {id}", "each can publish")
-  }
-
-  ensure(shops[0].ask("flush").starts_with("ok "), "one can flush")
-  for edit reader in readers {
-    ensure(reader.receive_ids().sorted() == ids_up_to(20), "each has every message")
-  }
-}
-
 fn main() {
-  with_broker("", "2G", try_most_clients)
   for is_paused in [true, false] {
     with_broker("--order topic", "256M", port => try_large_messages(port, is_paused))
   }

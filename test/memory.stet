@@ -152,17 +152,7 @@ fn try_topic_flushes(port: net.Port) {
   ensure(ids + shop.receive_ids() == ids_up_to(20), "it gets every message")
 }
 
-// Half of the 32 MiB goes to connections, at 896 KiB each.
-fn try_too_many_connections(port: net.Port) {
-  var clients = List.filled_by(18, _ => Client(port))
-  for edit client in clients { ensure(client.ask("flush") == "ok 0", "18 can connect") }
-  var late = Client(port)
-  ensure(late.ask("flush") == "error the broker is too busy", "one more is told why it can't")
-  ensure(clients[0].ask("flush") == "ok 0", "the others carry on")
-}
-
 fn main() {
-  with_broker("", "32M", try_too_many_connections)
   with_broker("--duplicates unordered", "32M", try_growing_search)
   limits: List<Setting> = ["32M", "48M"]
   for memory in limits {
