@@ -68,6 +68,9 @@ fn try_topic_flush_when_full(port: net.Port) {
   var ann = subscriber(port, "ann", "orders"), shop = Client(port)
   shop.publish_many(499_999, _ => "orders a")
   ensure(shop.ask("flush orders") == "error the run is full", "a topic's flush is refused")
+
+  // With this seed, message 499,678 is still stalled. It and the 321 that wait behind it are held,
+  // and so are 89 copies.
   ensure(shop.ask("flush") == "ok 411", "a plain flush still releases everything")
 }
 

@@ -12,6 +12,13 @@ fn play(port: net.Port, names: [Str], count: Size, key: fn(Int) -> Text) {
 
 fn play_long_run(port: net.Port) { play(port, ["ann", "bob"], 20_000, id => "k{(id - 1) % 5}") }
 
+// README.md's limit on the trials that it takes to find so many culprits.
+fn trial_limit(culprits: Int, suspects: Int) -> Int {
+  var log = 0
+  while (1 << log) < suspects { log += 1 }
+  culprits * (log + 3)
+}
+
 // Returns the last reply.
 fn search_all<E>(
   port: net.Port,
@@ -37,8 +44,9 @@ fn try_two_distant_losses() {
   var trial_report = List<Text>()
   with_broker(example_flags, port => {
     play_long_run(port)
-    ensure(report(port).last() == "ok 27088", "there are many liberties")
-    reply = search_all(port, 36, trial => {
+    suspects = 27_088
+    ensure(report(port).last() == "ok {suspects}", "there are many liberties")
+    reply = search_all(port, trial_limit(culprits: 2, suspects: suspects), trial => {
       if trial == 2 { trial_report = report(port) }
       not first_stream(port, "subscribe ann orders").has(1)
         and not first_stream(port, "subscribe bob orders").has(20_000)
@@ -70,7 +78,10 @@ fn try_full_run(port: net.Port) {
   ensure(other.ask("replay") == "ok", "it can abandon the search")
   ensure(shop.receive() == "error no such trial", "the verdict then comes to nothing")
 
-  reply = search_all(port, 21, _ => not first_stream(port, "subscribe ann orders").is_sorted())
+  suspects = 207_042
+  ensure(report(port).last() == "ok {suspects}", "there are many liberties")
+  limit = trial_limit(culprits: 1, suspects: suspects)
+  reply = search_all(port, limit, _ => not first_stream(port, "subscribe ann orders").is_sorted())
   ensure(reply.last() == "ok found 1", "one liberty is blamed")
   ensure(not first_stream(port, "subscribe ann orders").is_sorted(), "it breaks the order alone")
 }
