@@ -109,9 +109,13 @@ pub fn ensure(holds: Bool, rule: Str) {
 
 // `memory` is a limit like a container's, such as "64M".
 pub fn with_broker<E>(flags: Str, memory: Setting? = none, check: fn(net.Port) fails E) {
+  with_command(broker_command(flags), memory, check)
+}
+
+pub fn broker_command(flags: Str) -> exec.Command {
   program = Env.get("PROGRAM") else panic("PROGRAM isn't set")
   words = "--listen 127.0.0.1:{assigned_port()} {flags}".words().map(word => copy word)
-  with_command(exec.any_program(program, words), memory, check)
+  exec.any_program(program, words)
 }
 
 // Starts it as if the flags had been pasted into a shell.

@@ -1,8 +1,9 @@
-// Checks that the built broker carries out the commands of a client that closes without reading.
+// Checks what the built broker does when a client closes without reading, or closes just its
+// sending side.
 import net
 import random
 import tasks
-import ./harness { Client, ensure, ids_up_to, subscriber, with_broker }
+import ./harness { Client, ensure, example_flags, ids_up_to, subscriber, with_broker }
 
 fn send_and_close(port: net.Port, input: Str) {
   client = Client(port)
@@ -76,7 +77,26 @@ fn try_drawn_input(seed: u64) {
   ensure(outcomes[0] == outcomes[1], "input {seed} does the same whether or not its client reads")
 }
 
+fn try_half_closed_subscriber(port: net.Port) {
+  ann = subscriber(port, "ann", "orders")
+  Net.shutdown(ann.socket)
+  var rest = List<u8>()
+  ensure(Net.read(ann.socket, edit rest, 1) is :closed, "she's closed, and sent nothing more")
+
+  var shop = Client(port), again = Client(port)
+  posts = ["a placed", "b placed", "a paid", "b paid"]
+  shop.publish_many(posts.size, id => "orders {posts[id - 1]}")
+  _ = shop.ask("flush")
+  ensure(
+    again.ask("subscribe ann orders") == "error that name has already subscribed",
+    "her name is still taken",
+  )
+  ensure(again.ask("resume ann 0") == "ok", "she can resume")
+  ensure(again.receive_ids() == [2, 4, 4, 4, 3], "her stream grew while she was away")
+}
+
 fn main() {
   with_broker("", try_many_publishes)
   for seed in 0..20 { try_drawn_input(u64(seed)) }
+  with_broker(example_flags, try_half_closed_subscriber)
 }
