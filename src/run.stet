@@ -46,8 +46,8 @@ pub type Run {
   // Each topic's subscribers. They're sorted, so it doesn't matter which of them connected first.
   audiences: Table<Text, List<Name>> = Table(),
 
-  // The topics that have had no publish since their own flush. Another flush of one needn't look
-  // through what's held, which in a replay could take most of the time.
+  // Topics that have had no publish since their own flush, so that nothing of them is held. Without
+  // this, a replay could spend most of its time looking through backlogs in `flush_audience`.
   settled: Table<Text, ()> = Table(),
 }
   claim @published.size == @message_count

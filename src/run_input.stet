@@ -230,9 +230,7 @@ pub fn Run.flush_topic(edit self, topic: Frozen<Name>) -> Int fails Refusal uses
   audience = copy (@audiences.get(topic.value) else [])
   @spend(Quota { steps: 1 + audience.size, bytes: topic.value.size })
   @inputs.push_back(:flush_topic(topic))
-  is_settled = @settled.has(topic.value)
-  if not is_settled and not audience.is_empty() { @settled.put(topic.value, ()) }
-  count = flush_audience(edit @subscribers, audience, topic, is_settled)
+  count = flush_audience(edit @subscribers, edit @settled, audience, topic)
 
   // Nobody else held any of the topic, since a stream holds only what it was offered.
   prove every name: Text {
@@ -246,26 +244,39 @@ pub fn Run.flush_topic(edit self, topic: Frozen<Name>) -> Int fails Refusal uses
   count
 }
 
+// A subscriber that holds nothing of the topic is only told of the flush, however much else it
+// holds. For a settled topic that's known without looking, and a flush leaves its topic settled.
 fn flush_audience(
   edit subscribers: Table<Text, Subscriber>,
+  edit settled: Table<Text, ()>,
   audience: [Name],
   topic: Frozen<Name>,
-  is_settled: Bool,
 ) -> Int {
   proved require every name: Text { audience.count(each => each == name) <= 1 }
   proved require every name in audience {
     subscribers.get(name) is some(subscriber)
-      and (not is_settled or holds_none_of(subscriber, topic.value))
+      and (not settled.has(topic.value) or holds_none_of(subscriber, topic.value))
   }
 
   claim are_topic_released(old subscribers, subscribers, audience, topic)
+  claim every other: Text {
+    if settled.has(other) { other == topic.value or (old settled).has(other) }
+  }
 
+  was_settled = settled.has(topic.value)
   var count = 0
   for done, name in audience {
     invariant are_topic_released(old subscribers, subscribers, audience[..done], topic)
 
-    count += subscribers.at_to_edit(name).flush_topic(topic, is_settled)
+    edit subscriber = subscribers.at_to_edit(name)
+    if was_settled or not subscriber.stream.holds_topic(topic.value) {
+      subscriber.mark_flushed(topic)
+    } else {
+      count += subscriber.flush_topic(topic)
+    }
   }
 
+  // A topic with no audience is quick anyway, and isn't worth the memory.
+  if not was_settled and not audience.is_empty() { settled.put(topic.value, ()) }
   count
 }

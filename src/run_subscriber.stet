@@ -38,14 +38,21 @@ fn Subscriber.flush(edit self) -> Size {
 }
 
 // Returns how many deliveries it released.
-fn Subscriber.flush_topic(edit self, topic: Frozen<Name>, is_settled: Bool) -> Size {
-  proved require if is_settled { holds_none_of(self, topic.value) }
+fn Subscriber.flush_topic(edit self, topic: Frozen<Name>) -> Size {
   claim is_topic_released(old self, self, topic)
 
-  released = if is_settled { List<Message>() } else { @stream.flush_topic(topic.value) }
+  released = @stream.flush_topic(topic.value)
   deliver(edit @events, released)
   @events.push(:flushed_topic(topic))
   released.size
+}
+
+// All that `flush_topic` comes to when nothing of the topic is held.
+fn Subscriber.mark_flushed(edit self, topic: Frozen<Name>) {
+  proved require holds_none_of(self, topic.value)
+  claim is_topic_released(old self, self, topic)
+
+  @events.push(:flushed_topic(topic))
 }
 
 // In bytes, with some to spare. A change copies the subscriber with all that it holds, and then

@@ -59,6 +59,12 @@ pub fn Stream.new(contract: Frozen<Contract>) -> Stream { Stream { contract } }
 
 pub fn Stream.held_count(self) -> Size { @held.size }
 
+pub fn Stream.holds_topic(self, topic: Name) -> Bool {
+  claim result == any message in @holding() { message.post.topic == topic }
+
+  @held.any(delivery => delivery.message.post.topic == topic)
+}
+
 // Takes the subscriber's next message, and returns the deliveries that are now due.
 pub fn Stream.offer(edit self, message: Message, plan: Plan) -> List<Message> {
   require plan.is_legal(@contract.value), message.id > @last_id
@@ -113,7 +119,6 @@ pub fn Stream.flush_topic(edit self, topic: Name) -> List<Message> {
   claim @released() == (old self).released() + result
   claim settles_topic(old self, self, topic, result)
 
-  if not @held.any(delivery => delivery.message.post.topic == topic) { return [] }
   (going, staying) = @split_for_topic(topic)
   proof needed_are_promised(@contract.value, going, topic)
   @held = going + staying
