@@ -67,8 +67,11 @@ pub fn Stream.holds_topic(self, topic: Name) -> Bool {
 
 // Takes the subscriber's next message, and returns the deliveries that are now due.
 pub fn Stream.offer(edit self, message: Message, plan: Plan) -> List<Message> {
+  // The first is tested at run time, so it stops a caller that's never proved, such as a test. The
+  // second never runs, but makes `stet prove` refuse any caller that could fail the first.
   require plan.is_legal(@contract.value), message.id > @last_id
   proved require plan.is_legal(@contract.value), message.id > @last_id
+
   claim @contract == old @contract and @last_id == message.id
   claim @offered == old @offered + [message]
   claim @released() == (old self).released() + result
