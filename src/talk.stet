@@ -4,18 +4,17 @@ import shared_state { SharedState, Tx }
 import tasks
 import server/config
 import server/listener
-import ./line { Line }
+import ./incoming { Leftovers }
+import ./line { Line, max_line_size, piece_size }
 import ./message { max_name_size }
 import ./protocol { BadLine, Command }
 import ./run { Cursor, Progress, Refusal, Run }
 
-const max_line_size = 1 << 20
 const page_size = 32                       // how many lines are read from the run at a time
-const read_size = 8 << 10                  // how many bytes of a line are read at a time
 const send_size = 16 << 10                 // how many bytes are gathered for one write
 const memory_per_topic = 2048              // the most bytes that a subscription adds for each
 const memory_per_line = 2 * max_line_size  // what it takes to join the pieces of one and parse it
-const stream_changed = tasks.Notify.new()  // Each subscriber has one that's derived from its name.
+const stream_changed = tasks.Notify.new()
 
 pub shared port Broker = SharedState<Run>
 
@@ -58,7 +57,9 @@ pub fn handle_connection(edit connection: listener.Connection) {
 
 fn answer_all(edit connection: listener.Connection, edit session: Session) {
   loop {
-    if not read_more(edit connection, edit session) { continue }
+    if edit session.cursor is some(cursor) { send_events(edit connection, edit cursor) }
+    incoming.read_more(edit connection, edit session.line, session.cursor)
+    if not session.line.has_ended { continue }
 
     // A client may only listen, or sit in a debugger. TCP keepalive drops a dead one.
     connection.idle_timeout = forever
@@ -67,24 +68,11 @@ fn answer_all(edit connection: listener.Connection, edit session: Session) {
 }
 
 // Carries out the whole commands that are left on a connection that's ending, up to any bad line.
-// It reads from the socket itself, since a Connection won't read once a send has failed.
 fn answer_arrived(edit connection: listener.Connection, edit session: Session) {
-  var input = copy connection.buffered()
-  connection.skip(input.size)
-  while tasks.yield_now() {
-    if input.find('\n') is some(end) {
-      session.add(input[..end].strip_suffix("\r") else input[..end]) catch _ { return }
-      answer(edit connection, edit session) catch failure {
-        if failure is not listener.EndReason(:aborted) { return }
-      }
-
-      input.remove_range(0, end + 1)
-    } else if input.size > read_size {
-      session.add(input[..read_size]) catch _ { return }
-      input.remove_range(0, read_size)
-    } else {
-      :ok(count) = Net.read_some(connection.socket, edit input, read_size) else return
-      if count == 0 { return }
+  var leftovers = Leftovers(edit connection)
+  while leftovers.finish_line(connection.socket, edit session.line) {
+    answer(edit connection, edit session) catch failure {
+      if failure is not listener.EndReason(:aborted) { return }
     }
   }
 }
@@ -127,37 +115,6 @@ fn refusal_when_short(line: Line, has_subscriber: Bool) -> Refusal {
     ["publish", ..] | ["flush", ..] if run.is_searching() => :searching
     else => :out_of_memory
   })
-}
-
-// Returns whether the session's line has now ended.
-fn read_more(edit connection: listener.Connection, edit session: Session) -> Bool {
-  last_piece = next_line(edit connection, edit session) catch listener.EndReason(:too_long) {
-    // This leaves at least a byte, so the connection still times what follows as part of a line.
-    session.add(connection.buffered()[..read_size])
-    connection.skip(read_size)
-    return false
-  }
-
-  session.add(last_piece else return false)
-  true
-}
-
-fn Session.add(edit self, take piece: List<u8>) {
-  if @line.size + piece.size > max_line_size { fail listener.EndReason.too_long }
-  @line.add(piece, has_memory_to_read)
-}
-
-// Sends a subscriber its new events, and waits for the rest of a line. Returns none if more events
-// come first.
-fn next_line(edit connection: listener.Connection, edit session: Session) -> List<u8>? {
-  if edit session.cursor is some(cursor) { send_events(edit connection, edit cursor) }
-  if session.line.size == 0 { connection.mark_idle() }
-  reader = session.cursor else return connection.read_line(read_size)
-  connection.read_line_or(
-    read_size,
-    stream_changed.derive_from_text(reader.name),
-    () => shared_state.read(Broker, run => run.has_news(reader)),
-  )
 }
 
 fn send_events(edit connection: listener.Connection, edit cursor: Cursor) {
@@ -255,7 +212,7 @@ fn finish_step(take start: Progress) -> Text {
 }
 
 // A client may stall partway through a long line, so that has to leave enough for a flush too.
-fn has_memory_to_read() -> Bool {
+pub fn has_memory_to_read() -> Bool {
   has_spare(shared_state.read(Broker, run => if run.is_flushed { 0 } else { run.flush_memory() }))
 }
 
@@ -275,7 +232,8 @@ fn has_spare(bytes: Int) -> Bool {
 fn memory_needed(run: Run, command: Command) -> Int? {
   if run.is_searching() { return none }  // Nothing can be added.
   growth = match command {
-    :publish(post) => min(post.size(), read_size)  // Any more takes the place of its line's pieces.
+    // Any more takes the place of its line's pieces.
+    :publish(post) => min(post.size(), piece_size)
     :flush_topic(topic) => topic.size
     :subscribe(name, topics) if not run.has_subscriber(name) => topics.size * memory_per_topic
     :flush if run.is_flushed => 0
@@ -305,6 +263,9 @@ fn within_memory<R: Copy + Owned, E: Copy>(work: concurrent fn() -> R fails E | 
   }
 }
 
+// What a subscriber's connections wait on. It's woken when their stream may have changed.
+pub fn news_for(name: Str) -> tasks.Notify { stream_changed.derive_from_text(name) }
+
 // Wakes just those whose streams the command can change.
 fn wake_subscribers(run: Run, command: Command, edit tx: Tx) {
   names = match command {
@@ -314,7 +275,7 @@ fn wake_subscribers(run: Run, command: Command, edit tx: Tx) {
     :subscribe(_, _) | :resume(_, _) | :report => return
   }
 
-  for name in names { tx.wake_all(stream_changed.derive_from_text(name)) }
+  for name in names { tx.wake_all(news_for(name)) }
 }
 
 pub fn send_goodbye(socket: net.Conn, reason: listener.EndReason) {
