@@ -7,11 +7,10 @@ import server/listener
 import ./incoming { Leftovers }
 import ./line { Line, max_line_size, piece_size }
 import ./message { max_name_size }
+import ./outgoing
 import ./protocol { BadLine, Command }
 import ./run { Cursor, Progress, Refusal, Run }
 
-const page_size = 32                       // how many lines are read from the run at a time
-const send_size = 16 << 10                 // how many bytes are gathered for one write
 const memory_per_topic = 2048              // the most bytes that a subscription adds for each
 const memory_per_line = 2 * max_line_size  // what it takes to join the pieces of one and parse it
 const stream_changed = tasks.Notify.new()
@@ -57,7 +56,7 @@ pub fn handle_connection(edit connection: listener.Connection) {
 
 fn answer_all(edit connection: listener.Connection, edit session: Session) {
   loop {
-    if edit session.cursor is some(cursor) { send_events(edit connection, edit cursor) }
+    if edit session.cursor is some(cursor) { outgoing.send_events(edit connection, edit cursor) }
     incoming.read_more(edit connection, edit session.line, session.cursor)
     if not session.line.has_ended { continue }
 
@@ -86,7 +85,7 @@ fn answer(edit connection: listener.Connection, edit session: Session) {
       session.cursor = start
       "ok"
     }
-    :report => "ok {send_report(edit connection)}"
+    :report => "ok {outgoing.send_report(edit connection)}"
     :search(progress) => finish_step(progress)
   } catch Refusal(refusal) {
     "error {protocol.refusal_reason(refusal)}"
@@ -115,59 +114,6 @@ fn refusal_when_short(line: Line, has_subscriber: Bool) -> Refusal {
     ["publish", ..] | ["flush", ..] if run.is_searching() => :searching
     else => :out_of_memory
   })
-}
-
-fn send_events(edit connection: listener.Connection, edit cursor: Cursor) {
-  var output = ""
-  loop {
-    events = shared_state.read(Broker, run => run.events(cursor, page_size))
-    if events.is_empty() { return connection.send(output) }
-    cursor.position += events.size
-    for event in events {
-      protocol.write_event(event, piece => gather(edit connection, edit output, piece))
-    }
-  }
-}
-
-// Joins small pieces for one write. A large one is sent from where it is.
-fn gather(edit connection: listener.Connection, edit output: Text, piece: Str) {
-  claim if succeeds { output.size <= send_size }
-
-  if output.size + piece.size > send_size {
-    connection.send(output)
-    output.clear()
-  }
-
-  if piece.size > send_size { connection.send(piece) } else { output.add(piece) }
-}
-
-// Sends the report as it is now, whatever is published meanwhile. Returns how many entries it has.
-fn send_report(edit connection: listener.Connection) -> Int {
-  (contract, seed, switches, count, replay_count) = shared_state.read(
-    Broker,
-    run => (run.contract, run.seed, run.switches, run.liberty_count(), run.replay_count),
-  )
-  var output = ""
-  protocol.write_heading(contract.value, seed, switches.value, piece => {
-    gather(edit connection, edit output, piece)
-  })
-
-  for from in 0..count by page_size {
-    entries = shared_state.read(Broker, run => {
-      if run.replay_count != replay_count { fail Refusal.replayed }
-      run.report(from, min(page_size, count - from))
-    }) catch refusal {
-      connection.send(output)
-      fail refusal
-    }
-
-    for entry in entries {
-      gather(edit connection, edit output, protocol.report_line(entry))
-    }
-  }
-
-  connection.send(output)
-  count
 }
 
 // What a command's reply has to say.
