@@ -3,9 +3,9 @@ import net
 import shared_state
 import tasks
 import server/listener
+import ./broker { Broker, has_memory_to_read, news_for }
 import ./line { Line, piece_size }
 import ./run { Cursor }
-import ./talk { Broker, has_memory_to_read, news_for }
 
 // Waits for the line's next piece, or until there's news for the connection's subscriber.
 pub fn read_more(edit connection: listener.Connection, edit line: Line, cursor: Cursor?) {

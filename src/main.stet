@@ -5,10 +5,11 @@ import shared_state
 import system
 import tasks
 import server/listener
+import ./broker { Broker }
 import ./contract { Contract, Duplicates, Losses, Scope }
 import ./liberty { Pattern }
 import ./run { Run }
-import ./talk { Broker }
+import ./talk
 
 // A message broker for tests, which is as awkward as its delivery contract allows.
 data Options {

@@ -1,9 +1,9 @@
 // Sends streams and reports a little at a time, so that a connection never holds much memory.
 import shared_state
 import server/listener
+import ./broker { Broker }
 import ./protocol
 import ./run { Cursor, Refusal }
-import ./talk { Broker }
 
 const page_size = 32        // how many lines are read from the run at a time
 const send_size = 16 << 10  // how many bytes are gathered for one write

@@ -1,21 +1,13 @@
 // Handles one connection: it answers each command, and sends a subscriber its stream.
 import net
-import shared_state { SharedState, Tx }
 import tasks
-import server/config
 import server/listener
+import ./broker { Outcome }
 import ./incoming { Leftovers }
-import ./line { Line, max_line_size, piece_size }
-import ./message { max_name_size }
+import ./line { Line, max_line_size }
 import ./outgoing
-import ./protocol { BadLine, Command }
-import ./run { Cursor, Progress, Refusal, Run }
-
-const memory_per_topic = 2048              // the most bytes that a subscription adds for each
-const memory_per_line = 2 * max_line_size  // what it takes to join the pieces of one and parse it
-const stream_changed = tasks.Notify.new()
-
-pub shared port Broker = SharedState<Run>
+import ./protocol { BadLine }
+import ./run { Cursor, Refusal }
 
 pub const options: listener.Options = listener.Options {
   shutdown_timeout: 4s,
@@ -86,7 +78,7 @@ fn answer(edit connection: listener.Connection, edit session: Session) {
       "ok"
     }
     :report => "ok {outgoing.send_report(edit connection)}"
-    :search(progress) => finish_step(progress)
+    :search(progress) => broker.finish_step(progress)
   } catch Refusal(refusal) {
     "error {protocol.refusal_reason(refusal)}"
   }
@@ -94,134 +86,10 @@ fn answer(edit connection: listener.Connection, edit session: Session) {
   connection.send("{reply}\n")
 }
 
+// The line is dropped here, so that it isn't held while a reply waits for the client.
 fn Session.run_line(edit self) -> Outcome {
   line = replace(edit @line, Line())
-  has_subscriber = @cursor is not none
-  within_memory(() => {
-    command = protocol.parse_command(line.bytes() else fail Refusal.out_of_memory)
-    run_command(command, has_subscriber)
-  }) catch Refusal(:out_of_memory) {
-    fail refusal_when_short(line, has_subscriber)
-  }
-}
-
-// A line that there's no memory to read or parse still gets any refusal that ranks above that one.
-fn refusal_when_short(line: Line, has_subscriber: Bool) -> Refusal {
-  start = line.start.first_items(2 * max_name_size).utf8_lossy()
-  shared_state.read(Broker, run => match start.words().list() {
-    ["subscribe", ..] if has_subscriber => Refusal.second_subscriber
-    ["subscribe", name, ..] if run.is_searching() and not run.has_subscriber(name) => :searching
-    ["publish", ..] | ["flush", ..] if run.is_searching() => :searching
-    else => :out_of_memory
-  })
-}
-
-// What a command's reply has to say.
-type Outcome = done | number(Int) | stream(Cursor) | report | search(Progress)
-
-// This never waits, so only one parsed command takes up memory at a time.
-fn run_command(command: Command, has_subscriber: Bool) -> Outcome {
-  match command {
-    :publish(post) => :number(change_run(command, run => run.publish(Frozen.of(post))))
-    :flush => :number(change_run(command, run => run.flush()))
-    :flush_topic(topic) => :number(change_run(command, run => run.flush_topic(Frozen.of(topic))))
-    :report => :report
-    :subscribe(_, _) | :resume(_, _) if has_subscriber => fail Refusal.second_subscriber
-    :subscribe(name, topics) => :stream(change_run(command, run => run.subscribe(name, topics)))
-    :resume(name, position) => :stream(shared_state.read(Broker, run => run.resume(name, position)))
-    :replay(off) => {
-      change_run(command, run => run.replay(off))
-      :done
-    }
-    :search => :search(change_run(command, run => run.start_search()))
-    :verdict(trial, verdict) => :search(change_run(command, run => run.judge(trial, verdict)))
-  }
-}
-
-// Takes a search on to its next trial or its end, and returns the reply.
-fn finish_step(take start: Progress) -> Text {
-  var progress = start
-  loop {
-    progress = match progress {
-      :trial(number) => return "ok trial {number}"
-      :found(blamed) => {
-        lines = blamed.map(entry => protocol.blame_line(entry))
-        return "{lines.join("")}ok found {blamed.size}"
-      }
-      :unfinished(work) => {
-        // Other clients are answered between replays.
-        if not tasks.yield_now() { fail listener.EndReason.draining }
-        within_memory(() => change_run(:search, run => run.carry_on(work)))
-      }
-    }
-  }
-}
-
-// A client may stall partway through a long line, so that has to leave enough for a flush too.
-pub fn has_memory_to_read() -> Bool {
-  has_spare(shared_state.read(Broker, run => if run.is_flushed { 0 } else { run.flush_memory() }))
-}
-
-fn has_memory_for(command: Command) -> Bool {
-  bytes = shared_state.read(Broker, run => memory_needed(run, command)) else return true
-  has_spare(bytes + memory_per_line)
-}
-
-// Leaves room for the buffers of every connection that may yet open. Each can hold 128 KB, and
-// half of that fits between where growth stops, at 70% of memory, and where changes do, at 75%.
-fn has_spare(bytes: Int) -> Bool {
-  config.has_memory_for_growth(bytes + options.effective_max_connections() * (64 << 10))
-}
-
-// A command that adds to the run has to leave enough memory for a flush. This is none for those
-// that get at what the run has already accepted, since they're always tried.
-fn memory_needed(run: Run, command: Command) -> Int? {
-  if run.is_searching() { return none }  // Nothing can be added.
-  growth = match command {
-    // Any more takes the place of its line's pieces.
-    :publish(post) => min(post.size(), piece_size)
-    :flush_topic(topic) => topic.size
-    :subscribe(name, topics) if not run.has_subscriber(name) => topics.size * memory_per_topic
-    :flush if run.is_flushed => 0
-    :subscribe(_, _) | :flush | :resume(_, _) | :report | :replay(_) => return none
-    :search | :verdict(_, _) => return none
-  }
-
-  growth + run.flush_memory()
-}
-
-fn change_run<R: Copy + Owned>(
-  command: Command,
-  change: pure fn(edit Run) -> R fails Refusal,
-) -> R {
-  if not has_memory_for(command) { fail Refusal.out_of_memory }
-  shared_state.change(Broker, (run, tx) => {
-    wake_subscribers(run, command, edit tx)
-    change(edit run)
-  })
-}
-
-// Work that runs out of memory is dropped and refused, and its connection carries on.
-fn within_memory<R: Copy + Owned, E: Copy>(work: concurrent fn() -> R fails E | Refusal) -> R {
-  tasks.isolated(work) catch tasks.StopReport(report) {
-    if report.reason is :memory and not report.had_side_effect { fail Refusal.out_of_memory }
-    fail listener.EndReason.stopped(report.reason)
-  }
-}
-
-// What a subscriber's connections wait on. It's woken when their stream may have changed.
-pub fn news_for(name: Str) -> tasks.Notify { stream_changed.derive_from_text(name) }
-
-// Wakes just those whose streams the command can change.
-fn wake_subscribers(run: Run, command: Command, edit tx: Tx) {
-  names = match command {
-    :publish(post) => run.audience(post.topic)
-    :flush_topic(topic) => run.audience(topic)
-    :flush | :replay(_) | :search | :verdict(_, _) => run.subscriber_names()
-    :subscribe(_, _) | :resume(_, _) | :report => return
-  }
-
-  for name in names { tx.wake_all(news_for(name)) }
+  broker.run_line(line, has_subscriber: @cursor is not none)
 }
 
 pub fn send_goodbye(socket: net.Conn, reason: listener.EndReason) {
