@@ -1,16 +1,13 @@
 // Carries out commands on the run that all connections share.
 import shared_state { SharedState, Tx }
 import tasks
-import server/config
 import server/listener
-import ./line { Line, max_line_size, piece_size }
+import ./line { Line }
+import ./memory
 import ./message { max_name_size }
 import ./protocol { Command }
 import ./run { Cursor, Progress, Refusal, Run }
-import ./talk { options }
 
-const memory_per_topic = 2048              // the most bytes that a subscription adds for each
-const memory_per_line = 2 * max_line_size  // what it takes to join the pieces of one and parse it
 const stream_changed = tasks.Notify.new()
 
 pub shared port Broker = SharedState<Run>
@@ -76,37 +73,13 @@ pub fn finish_step(take start: Progress) -> Text {
   }
 }
 
-// A client may stall partway through a long line, so that has to leave enough for a flush too.
 pub fn has_memory_to_read() -> Bool {
-  has_spare(shared_state.read(Broker, run => if run.is_flushed { 0 } else { run.flush_memory() }))
+  shared_state.read(Broker, run => memory.need_for_piece(run)).fits()
 }
 
 fn has_memory_for(command: Command) -> Bool {
-  bytes = shared_state.read(Broker, run => memory_needed(run, command)) else return true
-  has_spare(bytes + memory_per_line)
-}
-
-// Leaves room for the buffers of every connection that may yet open. Each can hold 128 KB, and
-// half of that fits between where growth stops, at 70% of memory, and where changes do, at 75%.
-fn has_spare(bytes: Int) -> Bool {
-  config.has_memory_for_growth(bytes + options.effective_max_connections() * (64 << 10))
-}
-
-// A command that adds to the run has to leave enough memory for a flush. This is none for those
-// that get at what the run has already accepted, since they're always tried.
-fn memory_needed(run: Run, command: Command) -> Int? {
-  if run.is_searching() { return none }  // Nothing can be added.
-  growth = match command {
-    // Any more takes the place of its line's pieces.
-    :publish(post) => min(post.size(), piece_size)
-    :flush_topic(topic) => topic.size
-    :subscribe(name, topics) if not run.has_subscriber(name) => topics.size * memory_per_topic
-    :flush if run.is_flushed => 0
-    :subscribe(_, _) | :flush | :resume(_, _) | :report | :replay(_) => return none
-    :search | :verdict(_, _) => return none
-  }
-
-  growth + run.flush_memory()
+  need = shared_state.read(Broker, run => memory.need_for_command(run, command)) else return true
+  need.fits()
 }
 
 fn change_run<R: Copy + Owned>(

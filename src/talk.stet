@@ -5,20 +5,18 @@ import server/listener
 import ./broker { Outcome }
 import ./incoming { Leftovers }
 import ./line { Line, max_line_size }
+import ./memory
 import ./outgoing
 import ./protocol { BadLine }
 import ./run { Cursor, Refusal }
 
 pub const options: listener.Options = listener.Options {
+  ..memory.connection_limits,
   shutdown_timeout: 4s,
   read_timeout: 60s,
-  files_per_connection: 0,
 
   // The size of a run bounds a replay's work, which a slow machine has to be left to finish.
   limits: tasks.Limits { cpu: :per_slice(forever) },
-
-  // This only sets how many fit. It's far more than one holds, to leave most memory for the run.
-  memory_per_connection: 896 << 10,
 }
 
 data Session {

@@ -1,5 +1,6 @@
 import ./contract { Contract }
 import ./quota { Quota }
+import ./run { Refusal }
 import ./samples { Pick, Step, post_of }
 
 data Subscription { name: Pick, topic: Pick }
@@ -35,7 +36,7 @@ fn apply(edit run: Run, command: Command) -> Refusal? {
 }
 
 fn expect_need_just_if_full(edit run: Run, command: Command) {
-  needs_memory = memory_needed(run, command) is not none
+  needs_memory = need_for_command(run, command) is not none
   expect needs_memory == (apply(edit run, command) == Refusal.full)
 }
 
