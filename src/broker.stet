@@ -5,7 +5,7 @@ import server/listener
 import ./line { Line }
 import ./memory
 import ./message { max_name_size }
-import ./protocol { Command }
+import ./protocol { Command, Denial }
 import ./run { Cursor, Progress, Refusal, Run }
 
 const stream_changed = tasks.Notify.new()
@@ -17,21 +17,23 @@ pub type Outcome = done | number(Int) | stream(Cursor) | report | search(Progres
 
 pub fn run_line(line: Line, has_subscriber: Bool) -> Outcome {
   within_memory(() => {
-    command = protocol.parse_command(line.bytes() else fail Refusal.out_of_memory)
+    command = protocol.parse_command(line.bytes() else fail Denial.out_of_memory)
     run_command(command, has_subscriber)
-  }) catch Refusal(:out_of_memory) {
-    fail refusal_when_short(line, has_subscriber)
+  }) catch Denial(:out_of_memory) {
+    refuse_when_short(line, has_subscriber)
+    fail Denial.out_of_memory
   }
 }
 
 // A line that there's no memory to read or parse still gets any refusal that ranks above that one.
-fn refusal_when_short(line: Line, has_subscriber: Bool) -> Refusal {
+fn refuse_when_short(line: Line, has_subscriber: Bool) {
   start = line.start.first_items(2 * max_name_size).utf8_lossy()
   shared_state.read(Broker, run => match start.words().list() {
-    ["subscribe", ..] if has_subscriber => Refusal.second_subscriber
-    ["subscribe", name, ..] if run.is_searching() and not run.has_subscriber(name) => :searching
-    ["publish", ..] | ["flush", ..] if run.is_searching() => :searching
-    else => :out_of_memory
+    ["subscribe", ..] if has_subscriber => fail Denial.second_subscriber
+    ["subscribe", name, ..] if run.is_searching() and not run.has_subscriber(name) =>
+      fail Refusal.searching
+    ["publish", ..] | ["flush", ..] if run.is_searching() => fail Refusal.searching
+    else => {}
   })
 }
 
@@ -42,7 +44,7 @@ fn run_command(command: Command, has_subscriber: Bool) -> Outcome {
     :flush => :number(change_run(command, run => run.flush()))
     :flush_topic(topic) => :number(change_run(command, run => run.flush_topic(Frozen.of(topic))))
     :report => :report
-    :subscribe(_, _) | :resume(_, _) if has_subscriber => fail Refusal.second_subscriber
+    :subscribe(_, _) | :resume(_, _) if has_subscriber => fail Denial.second_subscriber
     :subscribe(name, topics) => :stream(change_run(command, run => run.subscribe(name, topics)))
     :resume(name, position) => :stream(shared_state.read(Broker, run => run.resume(name, position)))
     :replay(off) => {
@@ -86,7 +88,7 @@ fn change_run<R: Copy + Owned>(
   command: Command,
   change: pure fn(edit Run) -> R fails Refusal,
 ) -> R {
-  if not has_memory_for(command) { fail Refusal.out_of_memory }
+  if not has_memory_for(command) { fail Denial.out_of_memory }
   shared_state.change(Broker, (run, tx) => {
     wake_subscribers(run, command, edit tx)
     change(edit run)
@@ -94,9 +96,9 @@ fn change_run<R: Copy + Owned>(
 }
 
 // Work that runs out of memory is dropped and refused, and its connection carries on.
-fn within_memory<R: Copy + Owned, E: Copy>(work: concurrent fn() -> R fails E | Refusal) -> R {
+fn within_memory<R: Copy + Owned, E: Copy>(work: concurrent fn() -> R fails E | Denial) -> R {
   tasks.isolated(work) catch tasks.StopReport(report) {
-    if report.reason is :memory and not report.had_side_effect { fail Refusal.out_of_memory }
+    if report.reason is :memory and not report.had_side_effect { fail Denial.out_of_memory }
     fail listener.EndReason.stopped(report.reason)
   }
 }

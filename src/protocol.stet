@@ -32,6 +32,16 @@ pub fn BadLine.reason(self) -> Text {
   }
 }
 
+// Why the broker turns down a command that the run itself might have taken.
+pub type Denial = second_subscriber | out_of_memory
+
+pub fn Denial.reason(self) -> Text {
+  match self {
+    :second_subscriber => "this connection already has a subscriber"
+    :out_of_memory => "out of memory"
+  }
+}
+
 pub fn parse_command(line: [u8]) -> Command fails BadLine {
   text = line.utf8() else fail BadLine.not_text
 
@@ -140,14 +150,12 @@ fn liberty_line(label: Str, entry: Liberty) -> Text {
 
 pub fn refusal_reason(refusal: Refusal) -> Text {
   match refusal {
-    :second_subscriber => "this connection already has a subscriber"
     :name_taken => "that name has already subscribed"
     :other_topics => "that name had other topics in the replayed input"
     :no_such_subscriber => "that name hasn't subscribed"
     :past_the_end => "that stream doesn't have so many lines"
     :no_such_liberty(pattern) => "no liberty matches {pattern}"
     :full => "the run is full"
-    :out_of_memory => "out of memory"
     :replayed => "the run was replayed"
     :not_flushed => "flush first"
     :searching => "a search is going on"

@@ -13,8 +13,8 @@ import ./quota { Quota }
 import ./search { Fingerprint, Search }
 import ./stream { Plan, Stream }
 
+// Why a run won't do what it was asked.
 pub type Refusal =
-  | second_subscriber
   | name_taken
   | other_topics
   | no_such_subscriber
@@ -22,7 +22,6 @@ pub type Refusal =
   | no_such_liberty(Pattern)
   | replayed
   | full
-  | out_of_memory
   | not_flushed
   | searching
   | no_such_trial

@@ -7,7 +7,7 @@ import ./incoming { Leftovers }
 import ./line { Line, max_line_size }
 import ./memory
 import ./outgoing
-import ./protocol { BadLine }
+import ./protocol { BadLine, Denial }
 import ./run { Cursor, Refusal }
 
 pub const options: listener.Options = listener.Options {
@@ -77,8 +77,13 @@ fn answer(edit connection: listener.Connection, edit session: Session) {
     }
     :report => "ok {outgoing.send_report(edit connection)}"
     :search(progress) => broker.finish_step(progress)
-  } catch Refusal(refusal) {
-    "error {protocol.refusal_reason(refusal)}"
+  } catch failure {
+    match failure {
+      Refusal(refusal) => "error {protocol.refusal_reason(refusal)}"
+      Denial(denial) => "error {denial.reason()}"
+      BadLine(bad_line) => fail bad_line
+      listener.EndReason(reason) => fail reason
+    }
   }
 
   connection.send("{reply}\n")
