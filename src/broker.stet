@@ -1,5 +1,5 @@
 // Carries out commands on the run that all connections share.
-import shared_state { SharedState, Tx }
+import shared_state { SharedState }
 import tasks
 import server/listener
 import ./line { Line }
@@ -39,20 +39,24 @@ fn refuse_when_short(line: Line, has_subscriber: Bool) {
 
 // This never waits, so only one parsed command takes up memory at a time.
 fn run_command(command: Command, has_subscriber: Bool) -> Outcome {
+  if has_subscriber and command is :subscribe(_, _) | :resume(_, _) {
+    fail Denial.second_subscriber
+  }
+
+  if not has_memory_for(command) { fail Denial.out_of_memory }
   match command {
-    :publish(post) => :number(change_run(command, run => run.publish(Frozen.of(post))))
-    :flush => :number(change_run(command, run => run.flush()))
-    :flush_topic(topic) => :number(change_run(command, run => run.flush_topic(Frozen.of(topic))))
+    :publish(post) => :number(change_run(:topic(post.topic), run => run.publish(Frozen.of(post))))
+    :flush => :number(change_run(:everyone, run => run.flush()))
+    :flush_topic(name) => :number(change_run(:topic(name), run => run.flush_topic(Frozen.of(name))))
     :report => :report
-    :subscribe(_, _) | :resume(_, _) if has_subscriber => fail Denial.second_subscriber
-    :subscribe(name, topics) => :stream(change_run(command, run => run.subscribe(name, topics)))
+    :subscribe(name, topics) => :stream(change_run(:nobody, run => run.subscribe(name, topics)))
     :resume(name, position) => :stream(shared_state.read(Broker, run => run.resume(name, position)))
     :replay(off) => {
-      change_run(command, run => run.replay(off))
+      change_run(:everyone, run => run.replay(off))
       :done
     }
-    :search => :search(change_run(command, run => run.start_search()))
-    :verdict(trial, verdict) => :search(change_run(command, run => run.judge(trial, verdict)))
+    :search => :search(change_run(:everyone, run => run.start_search()))
+    :verdict(trial, verdict) => :search(change_run(:everyone, run => run.judge(trial, verdict)))
   }
 }
 
@@ -69,7 +73,7 @@ pub fn finish_step(take start: Progress) -> Text {
       :unfinished(work) => {
         // Other clients are answered between replays.
         if not tasks.yield_now() { fail listener.EndReason.draining }
-        within_memory(() => change_run(:search, run => run.carry_on(work)))
+        within_memory(() => change_run(:everyone, run => run.carry_on(work)))
       }
     }
   }
@@ -84,13 +88,21 @@ fn has_memory_for(command: Command) -> Bool {
   need.fits()
 }
 
+// The subscribers whose streams a change can touch. Only they are woken.
+type Affected = nobody | topic(Str) | everyone
+
 fn change_run<R: Copy + Owned>(
-  command: Command,
+  affected: Affected,
   change: pure fn(edit Run) -> R fails Refusal,
 ) -> R {
-  if not has_memory_for(command) { fail Denial.out_of_memory }
   shared_state.change(Broker, (run, tx) => {
-    wake_subscribers(run, command, edit tx)
+    names = match affected {
+      :nobody => List<Text>()
+      :topic(topic) => run.audience(topic)
+      :everyone => run.subscriber_names()
+    }
+
+    for name in names { tx.wake_all(news_for(name)) }
     change(edit run)
   })
 }
@@ -105,15 +117,3 @@ fn within_memory<R: Copy + Owned, E: Copy>(work: concurrent fn() -> R fails E | 
 
 // What a subscriber's connections wait on. It's woken when their stream may have changed.
 pub fn news_for(name: Str) -> tasks.Notify { stream_changed.derive_from_text(name) }
-
-// Wakes just those whose streams the command can change.
-fn wake_subscribers(run: Run, command: Command, edit tx: Tx) {
-  names = match command {
-    :publish(post) => run.audience(post.topic)
-    :flush_topic(topic) => run.audience(topic)
-    :flush | :replay(_) | :search | :verdict(_, _) => run.subscriber_names()
-    :subscribe(_, _) | :resume(_, _) | :report => return
-  }
-
-  for name in names { tx.wake_all(news_for(name)) }
-}

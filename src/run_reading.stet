@@ -42,7 +42,7 @@ pub fn Run.has_subscriber(self, name: Str) -> Bool { @subscribers.has(name) }
 
 pub fn Run.subscriber_names(self) -> List<Text> { @subscribers.keys() }
 
-pub fn Run.audience(self, topic: Name) -> List<Text> {
+pub fn Run.audience(self, topic: Str) -> List<Text> {
   (@audiences.get(topic) else []).map(name => copy name[..])
 }
 
