@@ -44,7 +44,7 @@ These are the ones that neither SPEC.md nor README.md gives.
 ### Refusals
 - A full run refuses a publish, a new subscriber and `flush TOPIC`. It refuses a plain `flush` only if nothing has been published since the last plain one. When memory is short, the same commands get `error out of memory`.
 - When memory is short, any line of over 8 KB may get that error without being parsed. Its connection carries on, even if the line wasn't a command. Other clients' unfinished lines count toward the shortage.
-- If a `subscribe`, a publish or a flush could be refused for several reasons, it gets the first of these: its connection already has a subscriber (for a `subscribe`), a search is going on, memory is short, the run is full.
+- If a `subscribe`, a publish or a flush could be refused for several reasons, it gets the first of these: its connection already has a subscriber (for a `subscribe`), a search is going on, memory is short, the run is full. That holds even if its line wasn't parsed. Any other unparsed line, even a `resume`, gets just `error out of memory`.
 
 ### Lines
 - A TOPIC that's too long or has a control character gets `flush`'s usage error. But a tab or a form feed counts as white space, so `flush` with only those after it is a plain flush. A line that isn't UTF-8, or has a carriage return inside it, gets its usual error.

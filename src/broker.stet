@@ -4,8 +4,7 @@ import tasks
 import server/listener
 import ./line { Line }
 import ./memory
-import ./message { max_name_size }
-import ./protocol { Command, Denial }
+import ./protocol { Command, Denial, Opening }
 import ./run { Cursor, Progress, Refusal, Run }
 
 const stream_changed = tasks.Notify.new()
@@ -15,35 +14,38 @@ pub shared port Broker = SharedState<Run>
 // What a command's reply has to say.
 pub type Outcome = done | number(Int) | stream(Cursor) | report | search(Progress)
 
+// A line gets the first refusal that applies, in the order that they're tested here. This never
+// waits, so only one parsed command takes up memory at a time.
 pub fn run_line(line: Line, has_subscriber: Bool) -> Outcome {
   within_memory(() => {
     command = protocol.parse_command(line.bytes() else fail Denial.out_of_memory)
-    run_command(command, has_subscriber)
+    admit(command.opening(), has_subscriber)
+    if not has_memory_for(command) { fail Denial.out_of_memory }
+    run_command(command)
   }) catch Denial(:out_of_memory) {
-    refuse_when_short(line, has_subscriber)
+    // Memory may have run out before `admit` was asked. Its refusal comes first even so, except for
+    // a resume, which is only that long if it's padded.
+    if protocol.parse_opening(line.start) is some(opening) and opening.verb is not :resume {
+      admit(opening, has_subscriber)
+    }
+
     fail Denial.out_of_memory
   }
 }
 
-// A line that there's no memory to read or parse still gets any refusal that ranks above that one.
-fn refuse_when_short(line: Line, has_subscriber: Bool) {
-  start = line.start.first_items(2 * max_name_size).utf8_lossy()
-  shared_state.read(Broker, run => match start.words().list() {
-    ["subscribe", ..] if has_subscriber => fail Denial.second_subscriber
-    ["subscribe", name, ..] if run.is_searching() and not run.has_subscriber(name) =>
-      fail Refusal.searching
-    ["publish", ..] | ["flush", ..] if run.is_searching() => fail Refusal.searching
-    else => {}
-  })
+// Refuses what can't be done now, whatever the rest of the command says.
+fn admit(opening: Opening, has_subscriber: Bool) {
+  match opening.verb {
+    :subscribe | :resume if has_subscriber => fail Denial.second_subscriber
+    :subscribe => if opening.name is some(name) {
+      shared_state.read(Broker, run => run.admit_subscriber(name))
+    }
+    :publish | :flush => shared_state.read(Broker, run => run.admit_input())
+    :resume | :report | :replay | :search | :verdict => {}
+  }
 }
 
-// This never waits, so only one parsed command takes up memory at a time.
-fn run_command(command: Command, has_subscriber: Bool) -> Outcome {
-  if has_subscriber and command is :subscribe(_, _) | :resume(_, _) {
-    fail Denial.second_subscriber
-  }
-
-  if not has_memory_for(command) { fail Denial.out_of_memory }
+fn run_command(command: Command) -> Outcome {
   match command {
     :publish(post) => :number(change_run(:topic(post.topic), run => run.publish(Frozen.of(post))))
     :flush => :number(change_run(:everyone, run => run.flush()))

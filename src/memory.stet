@@ -47,7 +47,6 @@ pub fn need_for_piece(run: Run) -> Need {
 // This is none for the commands that get at what the run has already accepted. They're always
 // tried.
 pub fn need_for_command(run: Run, command: Command) -> Need? {
-  if run.is_searching() { return none }  // Nothing can be added.
   growth = match command {
     :publish(post) => min(post.size(), piece_size)  // Any more replaces its line's pieces.
     :flush_topic(topic) => topic.size

@@ -6,8 +6,19 @@ import ./message { Message, Name, Post, max_name_size }
 import ./run { Event, Refusal }
 
 const no_key = "-"
-const publish_form = "publish PUBLISHER TOPIC KEY [PAYLOAD]"
 const plain_in_shell = ascii_set_where(c => c.is_letter() or c.is_digit() or "_-.:/@".has(c))
+
+// A command's first word, and the form that its usage error gives.
+pub table Verb | form: Str {
+  publish      | "publish PUBLISHER TOPIC KEY [PAYLOAD]"
+  subscribe    | "subscribe NAME TOPIC..."
+  resume       | "resume NAME COUNT"
+  flush        | "flush [TOPIC]"
+  report       | "report"
+  replay       | "replay [SUBSCRIBER:MESSAGE:KIND...]"
+  search       | "search"
+  verdict      | "verdict N pass|fail"
+}
 
 pub type Command =
   | publish(Post)
@@ -19,6 +30,22 @@ pub type Command =
   | replay(off: List<Pattern>)
   | search
   | verdict(trial: Size, verdict: Verdict)
+
+// As much of a command as the start of its line tells. A subscribe has its subscriber's name.
+pub data Opening { verb: Verb, name: Text? = none }
+
+pub fn Command.opening(self) -> Opening {
+  match self {
+    :publish(_) => Opening { verb: :publish }
+    :subscribe(name, _) => Opening { verb: :subscribe, name }
+    :resume(_, _) => Opening { verb: :resume }
+    :flush | :flush_topic(_) => Opening { verb: :flush }
+    :report => Opening { verb: :report }
+    :replay(_) => Opening { verb: :replay }
+    :search => Opening { verb: :search }
+    :verdict(_, _) => Opening { verb: :verdict }
+  }
+}
 
 pub type BadLine = not_text | unknown_command | bad_name | wildcard_name | usage(Text)
 
@@ -47,30 +74,38 @@ pub fn parse_command(line: [u8]) -> Command fails BadLine {
 
   // Many clients end a line at a carriage return, so a payload with one could forge a delivery.
   if text.has('\r') { fail BadLine.not_text }
-  (verb, rest) = text.cut(' ')
-  if verb == "publish" { return :publish(parse_post(rest else "")) }
+  if text.strip_prefix("publish ") is some(rest) { return :publish(parse_post(rest)) }
 
-  words = text.words().list()
-  match words {
-    ["publish", ..] => fail BadLine.usage(publish_form)  // It wasn't spaced as a publish has to be.
-    ["subscribe", name, ..] if name == liberty.wildcard => fail BadLine.wildcard_name
-    ["subscribe", name, _, ..] => :subscribe(parse_name(name), parse_topics(words[2..]))
-    ["subscribe", ..] => fail BadLine.usage("subscribe NAME TOPIC...")
-    ["resume", name, count] if parse_count(count) is some(size) => :resume(parse_name(name), size)
-    ["resume", ..] => fail BadLine.usage("resume NAME COUNT")
-    ["flush"] => :flush
-    ["flush", word] if Name.of(word) is some(topic) => :flush_topic(topic)
-    ["flush", ..] => fail BadLine.usage("flush [TOPIC]")
-    ["report"] => :report
-    ["search"] => :search
-    ["report", ..] | ["search", ..] => fail BadLine.usage(words[0])
-    ["replay", ..] => :replay(words[1..].map(word => parse_pattern(word)))
-    ["verdict", number, word]
+  (verb, words) = split_verb(text) else fail BadLine.unknown_command
+  match (verb, words[..]) {
+    (:subscribe, [name, ..]) if name == liberty.wildcard => fail BadLine.wildcard_name
+    (:subscribe, [name, _, ..]) => :subscribe(parse_name(name), parse_topics(words[1..]))
+    (:resume, [name, count]) if parse_count(count) is some(size) => :resume(parse_name(name), size)
+    (:flush, []) => :flush
+    (:flush, [word]) if Name.of(word) is some(topic) => :flush_topic(topic)
+    (:report, []) => :report
+    (:search, []) => :search
+    (:replay, _) => :replay(words.map(word => parse_pattern(word)))
+    (:verdict, [number, word])
       if parse_count(number) is some(trial) and Verdict.from_name(word) is some(verdict) =>
         :verdict(trial, verdict)
-    ["verdict", ..] => fail BadLine.usage("verdict N pass|fail")
-    else => fail BadLine.unknown_command
+    else => fail BadLine.usage(verb.form)  // A publish gets here if it's spaced wrongly.
   }
+}
+
+// Looks at just enough of a line for a verb and the longest name, and checks nothing else.
+pub fn parse_opening(start: [u8]) -> Opening? {
+  text = start.first_items(2 * max_name_size).utf8_lossy()
+  (verb, words) = try split_verb(text)
+  Opening { verb, name: if verb is :subscribe { words.first() } else { none } }
+}
+
+// Returns a line's verb, and the words that follow it.
+fn split_verb(text: Str) -> (Verb, List<Str>)? {
+  var words = text.words().list()
+  verb = try Verb.from_name(try words.first())
+  words.remove(0)
+  (verb, words)
 }
 
 fn parse_name(word: Str) -> Name { Name.of(word) else fail BadLine.bad_name }
@@ -92,7 +127,7 @@ fn parse_post(arguments: Str) -> Post {
   (publisher, after_publisher) = arguments.cut(' ')
   (topic, after_topic) = (after_publisher else "").cut(' ')
   (key, payload) = (after_topic else "").cut(' ')
-  if key.is_empty() { fail BadLine.usage(publish_form) }
+  if key.is_empty() { fail BadLine.usage(Verb.publish.form) }
   Post {
     publisher: parse_name(publisher),
     topic: parse_name(topic),

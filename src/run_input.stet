@@ -8,6 +8,20 @@ type Input =
   | flush
   | flush_topic(Frozen<Name>)
 
+// The input can't grow while a trial waits.
+pub fn Run.admit_input(self) fails Refusal {
+  claim if @search is none { succeeds } else { fails :searching }
+
+  if @search is not none { fail Refusal.searching }
+}
+
+// A subscriber that the run already has adds nothing to its input.
+pub fn Run.admit_subscriber(self, name: Text) fails Refusal {
+  claim if @search is none or @subscribers.has(name) { succeeds } else { fails :searching }
+
+  if not @subscribers.has(name) { @admit_input() }
+}
+
 fn Run.spend(edit self, need: Quota) {
   if not @room.covers(need) { fail Refusal.full }
   @room.spend(need)
@@ -29,7 +43,7 @@ pub fn Run.subscribe(edit self, name: Name, topics: Set<Text>) -> Cursor fails R
       and ((old @subscribers).has(name) or subscriber.missed == @published.size)
   }
 
-  if @is_searching() and not @subscribers.has(name) { fail Refusal.searching }
+  @admit_subscriber(name)
   if not @subscribers.has(name) { @add_subscriber(name, Frozen.of(topics)) }
   edit subscriber = @subscribers.at_to_edit(name)
   if subscriber.is_claimed { fail Refusal.name_taken }
@@ -83,7 +97,7 @@ pub fn Run.publish(edit self, post: Frozen<Post>) -> Int fails Refusal uses noth
     @published == old @published + [Message { id: result, post }]
   }
 
-  if @is_searching() { fail Refusal.searching }
+  @admit_input()
   audience = copy (@audiences.get(post.topic) else [])
   @spend(Quota { steps: 1 + audience.size, bytes: post.value.size() })
   @inputs.push_back(:publish(post))
@@ -169,7 +183,7 @@ pub fn Run.flush(edit self) -> Int fails Refusal uses nothing {
   // Nothing is held afterward, even if it's refused.
   claim holds_nothing(@subscribers) and @published == old @published
 
-  if @is_searching() { fail Refusal.searching }
+  @admit_input()
 
   // A flush that may have something to release is let through even if the run is full.
   need = Quota { steps: 1 + @subscribers.size() }
@@ -226,7 +240,7 @@ pub fn Run.flush_topic(edit self, topic: Frozen<Name>) -> Int fails Refusal uses
   claim identical(@liberties, old @liberties) and @published == old @published
   claim @is_flushed == old @is_flushed
 
-  if @is_searching() { fail Refusal.searching }
+  @admit_input()
   audience = copy (@audiences.get(topic.value) else [])
   @spend(Quota { steps: 1 + audience.size, bytes: topic.value.size })
   @inputs.push_back(:flush_topic(topic))

@@ -20,8 +20,6 @@ pub fn Run.start_search(edit self) -> Progress fails Refusal uses nothing {
   @advance(Search(suspects, @fingerprint()))
 }
 
-pub fn Run.is_searching(self) -> Bool { @search is not none }
-
 pub fn Run.judge(edit self, trial: Int, verdict: Verdict) -> Progress fails Refusal uses nothing {
   current = @search else fail Refusal.no_such_trial
   if trial != current.trial_count { fail Refusal.no_such_trial }
