@@ -11,8 +11,7 @@ import ./run { Cursor }
 pub fn read_more(edit connection: listener.Connection, edit line: Line, cursor: Cursor?) {
   if line.size == 0 { connection.mark_idle() }
   last_piece = wait_for_last_piece(edit connection, cursor) catch listener.EndReason(:too_long) {
-    // The listener has found no line ending in this much, so a full piece is cut.
-    used = line.cut_piece(connection.buffered()[..=piece_size], has_memory_to_read)
+    used = line.cut_full_piece(connection.buffered(), has_memory_to_read)
     return connection.skip(used)
   }
 

@@ -19,11 +19,13 @@ pub fn Line.new() -> Line { Line {} }
 // Cuts the line's next piece from the front of `input`, and returns how many bytes that used up.
 // It's 0 if more input is needed.
 pub fn Line.cut_piece(edit self, input: [u8], has_room: fn() -> Bool) -> Int {
-  if input.find('\n') is some(end) {
-    @end_with(input[..end].strip_suffix("\r") else input[..end], has_room)
-    return end + 1
-  }
+  end = input.find('\n') else return @cut_full_piece(input, has_room)
+  @end_with(input[..end].strip_suffix("\r") else input[..end], has_room)
+  end + 1
+}
 
+// The same, for a line that's known not to end within this piece.
+pub fn Line.cut_full_piece(edit self, input: [u8], has_room: fn() -> Bool) -> Int {
   // A byte is always left. It may be the CR of the line's ending, and while a connection has it,
   // what follows is still timed as part of a line.
   if input.size <= piece_size { return 0 }
